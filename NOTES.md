@@ -1,0 +1,25 @@
+# Notes
+
+## Open questions about the spec
+- **How is a retry recognized as the same job?** The spec gives only work and retries, and those
+  can't stop two jobs from aborting each other in turn forever, since each loss puts the loser ahead.
+  So a transaction also has a `job` number, which stays the same on a retry and is lower for older
+  jobs. A service that keeps its ids across retries, and hands them out in order, can leave it 0.
+- **Does a transaction wait for all of its holders, or for any one?** For all, as it does for a lock.
+  A wait for any one of several, as on a pool of connections, mustn't be reported.
+- **Can a transaction wait on itself?** That's refused, and nothing changes. It's most likely a lock
+  upgrade that listed its own shared lock, and aborting it would hurt a transaction that isn't stuck.
+
+## Rules that must always hold
+1. Only a transaction that's really in a deadlock is aborted, and the chain in the log is a loop of
+   waits that were reported and haven't ended.
+2. After the named aborts no loop remains, even if one wait closed several.
+3. Nobody is aborted needlessly: each victim's loop would have outlasted all the other aborts.
+4. The cheapest transaction in a loop goes, unless its retries protect it.
+5. No job loses forever: after a set number of retries, it only loses to older jobs.
+6. A wait counts from when it's reported until it ends, and neither longer nor shorter.
+
+## Other rules
+- Ids are the service's own. Any 64-bit number will do, including 0, and none has to be registered.
+- Naming a holder twice is the same as naming it once.
+- Stopping or finishing a transaction that the library doesn't know does nothing.
