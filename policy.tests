@@ -1,0 +1,31 @@
+// Returns the id of the one that's aborted.
+fn loser(a: Transaction, b: Transaction, patience: u32 = 3) -> Id {
+  policy = Policy { patience }
+  expect policy.rank(a) != policy.rank(b)
+  if policy.rank(a) < policy.rank(b) { a.id } else { b.id }
+}
+
+test "the one with less work goes, even if it's older and has been retried" {
+  expect loser(Transaction { id: 1, work: 5, retries: 2 }, Transaction { id: 2, work: 6 }) == 1
+}
+
+test "equal work is settled by fewer retries, then the younger job, then the higher id" {
+  expect loser(Transaction { id: 1, work: 5 }, Transaction { id: 2, work: 5, retries: 1 }) == 1
+  expect loser(Transaction { id: 1, job: 9, work: 5 }, Transaction { id: 2, job: 8, work: 5 }) == 1
+  expect loser(Transaction { id: 1, work: 5 }, Transaction { id: 2, work: 5 }) == 2
+}
+
+test "a protected job outlasts any amount of work" {
+  unlucky = Transaction { id: 9, job: 9, work: 0, retries: 3 }
+  expect loser(unlucky, Transaction { id: 0, work: u64.max_value(), retries: 2 }) == 0
+}
+
+test "of two protected jobs the younger goes, whatever their work and retries" {
+  older = Transaction { id: 8, job: 1, work: 0, retries: 3 }
+  younger = Transaction { id: 7, job: 2, work: u64.max_value(), retries: u32.max_value() }
+  expect loser(older, younger) == 7
+}
+
+test "with no patience, the younger job always goes" {
+  expect loser(Transaction { id: 1, work: 0 }, Transaction { id: 2, work: 100 }, patience: 0) == 2
+}
