@@ -1,0 +1,40 @@
+import ./policy { Transaction }
+
+// Each row has a transaction's id, its work and whom it waits on. The last row's wait is the new
+// one.
+fn aborts_for(rows: [(Id, u64, List<Id>)]) -> List<Abort> {
+  var graph = WaitGraph()
+  for (id, work, holders) in rows { graph.set_waits(Transaction { id, work }, holders) }
+  choose(graph, Policy { patience: 3 }, rows[rows.size - 1].0)
+}
+
+test "waits that only meet again further on aren't a loop" {
+  expect aborts_for([(2, 1, [4]), (3, 1, [4]), (0, 1, [1]), (1, 1, [2, 3])]).is_empty()
+}
+
+test "the cheapest in the loop goes, whether or not it closed it" {
+  expect aborts_for([(1, 5, [2]), (2, 9, [1])]) == [Abort { victim: 1, chain: [2, 1] }]
+  expect aborts_for([(1, 9, [2]), (2, 5, [1])]) == [Abort { victim: 2, chain: [2, 1] }]
+  expect aborts_for([(1, 9, [2]), (2, 5, [3]), (3, 7, [1])])
+    == [Abort { victim: 2, chain: [3, 1, 2] }]
+}
+
+test "a cheaper bystander is left alone, behind the loop or ahead of it" {
+  expect aborts_for([(7, 0, [1]), (8, 0, [9]), (1, 50, [2, 8]), (2, 60, [8, 1])])
+    == [Abort { victim: 1, chain: [2, 1] }]
+}
+
+test "a wait that closes two loops breaks both" {
+  expect aborts_for([(1, 1, [3]), (2, 2, [3]), (3, 50, [1, 2])])
+    == [Abort { victim: 2, chain: [3, 2] }, Abort { victim: 1, chain: [3, 1] }]
+}
+
+test "the cheapest of one loop is spared if the other loop's abort breaks both" {
+  expect aborts_for([(1, 1, [3]), (2, 90, [3]), (3, 10, [4]), (4, 50, [1, 2])])
+    == [Abort { victim: 3, chain: [4, 2, 3] }]
+}
+
+test "what was searched behind one victim is searched again for the next" {
+  expect aborts_for([(1, 1, [3]), (2, 2, [3]), (3, 90, [4]), (4, 50, [1, 2])])
+    == [Abort { victim: 2, chain: [4, 2, 3] }, Abort { victim: 1, chain: [4, 1, 3] }]
+}
