@@ -1,0 +1,232 @@
+// Package deadlock spots a deadlock as it forms, and names the transactions to abort.
+//
+// The service reports each wait to a [Breaker]. Locks, rollback and retries remain its own job.
+package deadlock
+
+/*
+#cgo LDFLAGS: ${SRCDIR}/lib/libdeadlock.a
+#include <stdlib.h>
+#include "lib/deadlock.h"
+
+// The library keeps pointers to its heap, so this has to be in C's memory.
+typedef struct {
+  deadlock_Heap heap;
+  deadlock_Breaker breaker;
+  deadlock_AbortListOrRefusal answer;
+} State;
+*/
+import "C"
+
+import (
+	_ "embed"
+	"errors"
+	"fmt"
+	"runtime"
+	"slices"
+	"strings"
+	"sync"
+	"unsafe"
+)
+
+// Go's build cache doesn't look at an archive in LDFLAGS. This makes it notice a new one.
+//
+//go:embed lib/libdeadlock.a
+var _ string
+
+// ID identifies a transaction. It may be used again after [Breaker.Finish].
+type ID uint64
+
+// Transaction is what the service knows about a transaction when it starts to wait.
+type Transaction struct {
+	ID ID
+
+	// Job must stay the same when a job is retried, and be lower for one that began earlier, or
+	// else a job could lose forever. The ID of its first attempt will do. If ID itself is like
+	// that, Job can be left 0 on every transaction.
+	Job uint64
+
+	// Work is what an abort would lose, in any unit that's the same for all transactions.
+	Work uint64
+
+	// Retries is how often the job has been aborted before.
+	Retries uint32
+}
+
+// Abort names a transaction to abort, and the deadlock that it's part of.
+type Abort struct {
+	Victim ID
+
+	// Each of Chain waits on the next, and the last waits on the first, which is the one that
+	// closed the loop.
+	Chain []ID
+}
+
+// String returns a line for the log, such as "abort 1 to break 2 -> 1 -> 2".
+func (a Abort) String() string {
+	var line strings.Builder
+	fmt.Fprintf(&line, "abort %d", a.Victim)
+	if len(a.Chain) > 0 {
+		line.WriteString(" to break ")
+		for _, id := range a.Chain {
+			fmt.Fprintf(&line, "%d -> ", id)
+		}
+		fmt.Fprint(&line, a.Chain[0])
+	}
+	return line.String()
+}
+
+var (
+	// ErrAlreadyAborted means that the waiter has been named as a victim, and has to roll back.
+	ErrAlreadyAborted = errors.New("deadlock: the transaction has been chosen to abort")
+
+	// ErrWaitsOnItself means that the waiter was among its own holders. A transaction that
+	// upgrades a lock should list only the others.
+	ErrWaitsOnItself = errors.New("deadlock: a transaction can't wait on itself")
+
+	// ErrClosed means that the Breaker has been closed, or didn't come from [New].
+	ErrClosed = errors.New("deadlock: the breaker is closed")
+
+	// ErrLost means that a call couldn't finish, as when memory runs out. The Breaker has then
+	// lost its waits, and every later call fails in the same way.
+	ErrLost = errors.New("deadlock: the breaker has lost its state")
+)
+
+// Breaker keeps track of the waits among one service's transactions.
+//
+// Any goroutine may call it, but it believes reports in the order that they arrive. So make each
+// one while holding the mutex that guards the locks that it's about.
+type Breaker struct {
+	mu    sync.Mutex
+	state *C.State
+	err   error
+}
+
+// New returns a Breaker, which has to be closed. A job that has been retried patience times is
+// protected, and from then on only loses to older jobs that are protected too.
+func New(patience uint32) (*Breaker, error) {
+	b := &Breaker{state: (*C.State)(C.calloc(1, C.sizeof_State))}
+	if b.state == nil {
+		return nil, errors.New("deadlock: out of memory")
+	}
+	err := b.call(func(s *C.State) C.deadlock_TryStatus {
+		return C.deadlock_try_Breaker_new(&s.heap, C.uint32_t(patience), &s.breaker)
+	})
+	if err != nil {
+		b.Close()
+		return nil, err
+	}
+	return b, nil
+}
+
+// Wait records that waiter now waits on all of holders, in place of whomever it waited on before.
+// Call it again whenever those change, or to update the waiter's work.
+//
+// If that closes any loops, it returns the aborts that break them. The service has to roll back
+// every victim, which may be the waiter, and then call [Breaker.Finish] for it.
+func (b *Breaker) Wait(waiter Transaction, holders ...ID) ([]Abort, error) {
+	report := C.deadlock_Transaction{
+		id:      C.uint64_t(waiter.ID),
+		job:     C.uint64_t(waiter.Job),
+		work:    C.uint64_t(waiter.Work),
+		retries: C.uint32_t(waiter.Retries),
+	}
+	ids := C.deadlock_U64Slice{
+		data: (*C.uint64_t)(unsafe.SliceData(holders)),
+		size: C.size_t(len(holders)),
+	}
+
+	var aborts []Abort
+	var refusal error
+	err := b.call(func(s *C.State) C.deadlock_TryStatus {
+		status := C.deadlock_try_Breaker_wait(&s.heap, &s.breaker, &report, ids, &s.answer)
+		if status != C.deadlock_RETURNED {
+			return status
+		}
+		payload := unsafe.Pointer(&s.answer.anon0)
+		if s.answer.kind == C.deadlock_AbortListOrRefusal_failed {
+			refusal = refusalError(*(*C.deadlock_Refusal)(payload))
+			return status
+		}
+		list := (*C.deadlock_AbortList)(payload)
+		aborts = copyAborts(list)
+		return C.deadlock_try_drop_AbortList(&s.heap, list)
+	})
+	if err != nil {
+		return nil, err
+	}
+	return aborts, refusal
+}
+
+// StopWaiting records that a transaction no longer waits on anyone. Others may still wait on it.
+func (b *Breaker) StopWaiting(id ID) error {
+	return b.call(func(s *C.State) C.deadlock_TryStatus {
+		return C.deadlock_try_Breaker_stop_waiting(&s.heap, &s.breaker, C.uint64_t(id))
+	})
+}
+
+// Finish records that a transaction has committed or rolled back, so that it neither waits nor is
+// waited on.
+func (b *Breaker) Finish(id ID) error {
+	return b.call(func(s *C.State) C.deadlock_TryStatus {
+		return C.deadlock_try_Breaker_finish(&s.heap, &s.breaker, C.uint64_t(id))
+	})
+}
+
+// IsIdle reports whether nothing is recorded, as should be the case when no transaction is running.
+func (b *Breaker) IsIdle() (bool, error) {
+	var idle C.bool
+	err := b.call(func(s *C.State) C.deadlock_TryStatus {
+		return C.deadlock_try_Breaker_is_idle(&s.heap, &s.breaker, &idle)
+	})
+	return bool(idle), err
+}
+
+// Close frees the Breaker's memory. Closing it again does nothing.
+func (b *Breaker) Close() {
+	b.mu.Lock()
+	defer b.mu.Unlock()
+	if b.state != nil {
+		C.deadlock_free_heap(&b.state.heap)
+		C.free(unsafe.Pointer(b.state))
+		b.state = nil
+	}
+}
+
+// call gives f sole use of the library's state, and turns its status into an error.
+func (b *Breaker) call(f func(*C.State) C.deadlock_TryStatus) error {
+	b.mu.Lock()
+	defer b.mu.Unlock()
+	if b.state == nil {
+		return ErrClosed
+	}
+	if b.err != nil {
+		return b.err
+	}
+
+	// The reason why a call stopped is kept by its thread.
+	runtime.LockOSThread()
+	defer runtime.UnlockOSThread()
+	if f(b.state) != C.deadlock_RETURNED {
+		b.err = fmt.Errorf("%w: %s", ErrLost, C.GoString(C.deadlock_stopped()))
+	}
+	return b.err
+}
+
+func copyAborts(list *C.deadlock_AbortList) []Abort {
+	var aborts []Abort
+	for _, abort := range unsafe.Slice(list.data, list.size) {
+		chain := unsafe.Slice((*ID)(abort.chain.data), abort.chain.size)
+		aborts = append(aborts, Abort{Victim: ID(abort.victim), Chain: slices.Clone(chain)})
+	}
+	return aborts
+}
+
+func refusalError(refusal C.deadlock_Refusal) error {
+	switch refusal {
+	case C.deadlock_Refusal_already_aborted:
+		return ErrAlreadyAborted
+	case C.deadlock_Refusal_waits_on_itself:
+		return ErrWaitsOnItself
+	}
+	panic(fmt.Sprintf("deadlock: unknown refusal %d", refusal))
+}

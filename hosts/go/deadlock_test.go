@@ -1,0 +1,137 @@
+package deadlock
+
+import (
+	"errors"
+	"fmt"
+	"math"
+	"sync"
+	"sync/atomic"
+	"testing"
+)
+
+func newBreaker(t testing.TB) *Breaker {
+	b, err := New(3)
+	must(t, err)
+	t.Cleanup(b.Close)
+	return b
+}
+
+func must(t testing.TB, err error) {
+	if err != nil {
+		t.Helper()
+		t.Fatal(err)
+	}
+}
+
+func wait(t testing.TB, b *Breaker, waiter Transaction, holders ...ID) []Abort {
+	aborts, err := b.Wait(waiter, holders...)
+	must(t, err)
+	return aborts
+}
+
+func expectAborts(t *testing.T, got []Abort, want string) {
+	t.Helper()
+	if fmt.Sprint(got) != want {
+		t.Fatalf("got %v, want %s", got, want)
+	}
+}
+
+func expectIdle(t *testing.T, b *Breaker, want bool) {
+	t.Helper()
+	if idle, err := b.IsIdle(); idle != want || err != nil {
+		t.Fatalf("IsIdle() = %v, %v, want %v", idle, err, want)
+	}
+}
+
+// In each case the field that's named is what saves transaction 2, which would lose a tie.
+func TestEveryFieldArrives(t *testing.T) {
+	for name, pair := range map[string][2]Transaction{
+		"work":    {{ID: 1, Work: math.MaxUint64 - 1}, {ID: 2, Work: math.MaxUint64}},
+		"retries": {{ID: 1, Work: 9}, {ID: 2, Retries: 3}},
+		"job":     {{ID: 1, Job: 1 << 40}, {ID: 2, Job: 1}},
+	} {
+		t.Run(name, func(t *testing.T) {
+			b := newBreaker(t)
+			expectAborts(t, wait(t, b, pair[0], 2), "[]")
+			expectAborts(t, wait(t, b, pair[1], 1), "[abort 1 to break 2 -> 1 -> 2]")
+		})
+	}
+}
+
+func TestSeveralLoops(t *testing.T) {
+	b := newBreaker(t)
+	wait(t, b, Transaction{ID: 0, Work: 1}, 3)
+	wait(t, b, Transaction{ID: math.MaxUint64, Work: 2}, 3)
+	expectAborts(t, wait(t, b, Transaction{ID: 3, Work: 50}, 0, math.MaxUint64),
+		"[abort 18446744073709551615 to break 3 -> 18446744073709551615 -> 3 abort 0 to break 3 -> 0 -> 3]")
+}
+
+func TestWaitsEnd(t *testing.T) {
+	b := newBreaker(t)
+	wait(t, b, Transaction{ID: 1}, 2)
+	must(t, b.StopWaiting(1))
+	expectAborts(t, wait(t, b, Transaction{ID: 2}, 1), "[]")
+	expectAborts(t, wait(t, b, Transaction{ID: 2}), "[]")
+	expectAborts(t, wait(t, b, Transaction{ID: 1}, 2), "[]")
+	expectIdle(t, b, false)
+	must(t, b.Finish(1))
+	must(t, b.Finish(2))
+	expectIdle(t, b, true)
+}
+
+func TestErrors(t *testing.T) {
+	b := newBreaker(t)
+	wait(t, b, Transaction{ID: 1}, 2)
+	wait(t, b, Transaction{ID: 2}, 1)
+	if _, err := b.Wait(Transaction{ID: 2}, 1); !errors.Is(err, ErrAlreadyAborted) {
+		t.Errorf("a victim's wait: %v", err)
+	}
+	if _, err := b.Wait(Transaction{ID: 1}, 1); !errors.Is(err, ErrWaitsOnItself) {
+		t.Errorf("a wait on oneself: %v", err)
+	}
+	b.Close()
+	if err := b.Finish(1); !errors.Is(err, ErrClosed) {
+		t.Errorf("a call after Close: %v", err)
+	}
+}
+
+func TestRunningOutOfMemoryIsAnError(t *testing.T) {
+	b := newBreaker(t)
+	b.state.heap.limit = 1 << 20
+	var err error
+	for id := ID(1); err == nil && id < 1_000_000; id++ {
+		_, err = b.Wait(Transaction{ID: id}, 0)
+	}
+	if !errors.Is(err, ErrLost) || !errors.Is(b.Finish(1), ErrLost) {
+		t.Fatalf("got %v, and then %v", err, b.Finish(1))
+	}
+}
+
+// Whichever goroutine happens to close the ring, it's broken once, at its cheapest member.
+func TestConcurrentWaits(t *testing.T) {
+	const size = 16
+	b := newBreaker(t)
+	for range 200 {
+		var group sync.WaitGroup
+		var found atomic.Int32
+		for id := range ID(size) {
+			group.Add(1)
+			go func() {
+				defer group.Done()
+				aborts, err := b.Wait(Transaction{ID: id, Work: uint64(id)}, (id+1)%size)
+				if err != nil || len(aborts) > 0 && (aborts[0].Victim != 0 || len(aborts[0].Chain) != size) {
+					t.Errorf("got %v, %v", aborts, err)
+				}
+				found.Add(int32(len(aborts)))
+			}()
+		}
+		group.Wait()
+		if found.Load() != 1 {
+			t.Fatalf("%d aborts for one ring", found.Load())
+		}
+		for id := range ID(size) {
+			must(t, b.Finish(id))
+		}
+	}
+	expectIdle(t, b, true)
+}
