@@ -15,7 +15,8 @@
    waits that were reported and haven't ended.
 2. After the named aborts no loop remains, even if one wait closed several.
 3. Nobody is aborted needlessly: each victim's loop would have outlasted all the other aborts.
-4. The cheapest transaction in a loop goes, unless its retries protect it.
+4. The cheapest transaction in a loop goes, unless its retries protect it, or one abort of the waiter
+   can replace several and lose no more work.
 5. No job loses forever: after a set number of retries, it only loses to older jobs.
 6. A wait counts from when it's reported until it ends, and neither longer nor shorter.
 

@@ -37,7 +37,7 @@ export fn Breaker.wait(edit self, waiter: Transaction, holders: [Id]) -> List<Ab
 
   // There was no loop before this wait, so any loop now goes through the waiter.
   @graph.set_waits(waiter, holders)
-  aborts = victims.choose(@graph, @policy, waiter.id)
+  aborts = victims.choose(@graph, @policy, waiter)
   for abort in aborts {
     @graph.remove_waiter(abort.victim)
     @aborted.add(abort.victim)

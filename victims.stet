@@ -1,6 +1,6 @@
 // Chooses whom to abort when a wait closes one or more loops.
 
-import ./policy { Id, Policy }
+import ./policy { Id, Policy, Transaction }
 import ./trail { Trail }
 import ./waits { WaitGraph }
 
@@ -13,11 +13,27 @@ pub data Abort {
 }
 
 // Returns the aborts that break every loop through `waiter`.
-//
+pub fn choose(graph: WaitGraph, policy: Policy, waiter: Transaction) -> List<Abort> {
+  aborts = cheapest_of_each_loop(graph, policy, waiter.id)
+
+  // The waiter is in every one of the loops, so it can go in place of all their victims.
+  if aborts.size > 1
+      and not policy.protects(waiter)
+      and i128(waiter.work) <= lost_work(graph, aborts) {
+    return [Abort { victim: waiter.id, chain: aborts[0].chain }]
+  }
+
+  aborts
+}
+
+fn lost_work(graph: WaitGraph, aborts: [Abort]) -> i128 {
+  aborts.sum(abort => i128(graph.report(abort.victim)?.work else panic("a victim is waiting")))
+}
+
 // Going from the highest rank to the lowest, each transaction is spared unless it would complete a
 // loop among those that were spared before it. Breaking one loop at a time would be simpler, but a
 // later abort could then make an earlier one needless.
-pub fn choose(graph: WaitGraph, policy: Policy, waiter: Id) -> List<Abort> {
+fn cheapest_of_each_loop(graph: WaitGraph, policy: Policy, waiter: Id) -> List<Abort> {
   if graph.waiters_on(waiter).is_empty() { return [] }
 
   reached = reachable(graph, waiter)

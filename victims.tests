@@ -1,11 +1,15 @@
-import ./policy { Transaction }
-
 // Each row has a transaction's id, its work and whom it waits on. The last row's wait is the new
-// one.
-fn aborts_for(rows: [(Id, u64, List<Id>)]) -> List<Abort> {
+// one, and has the given retries.
+fn aborts_for(rows: [(Id, u64, List<Id>)], retries: u32 = 0) -> List<Abort> {
   var graph = WaitGraph()
-  for (id, work, holders) in rows { graph.set_waits(Transaction { id, work }, holders) }
-  choose(graph, Policy { patience: 3 }, rows[rows.size - 1].0)
+  for (id, work, holders) in rows[..rows.size - 1] {
+    graph.set_waits(Transaction { id, work }, holders)
+  }
+
+  (id, work, holders) = rows[rows.size - 1]
+  waiter = Transaction { id, work, retries }
+  graph.set_waits(waiter, holders)
+  choose(graph, Policy { patience: 3 }, waiter)
 }
 
 test "waits that only meet again further on aren't a loop" {
@@ -37,4 +41,20 @@ test "the cheapest of one loop is spared if the other loop's abort breaks both" 
 test "what was searched behind one victim is searched again for the next" {
   expect aborts_for([(1, 1, [3]), (2, 2, [3]), (3, 90, [4]), (4, 50, [1, 2])])
     == [Abort { victim: 2, chain: [4, 2, 3] }, Abort { victim: 1, chain: [4, 1, 3] }]
+}
+
+test "the waiter goes alone if that loses no more work than several others would" {
+  expect aborts_for([(1, 6, [3]), (2, 7, [3]), (3, 13, [1, 2])])
+    == [Abort { victim: 3, chain: [3, 2] }]
+  expect aborts_for([(1, 6, [3]), (2, 7, [3]), (3, 14, [1, 2])]).size == 2
+}
+
+test "a protected waiter doesn't go in place of others" {
+  expect aborts_for([(1, 6, [3]), (2, 7, [3]), (3, 8, [1, 2])], retries: 3).size == 2
+}
+
+test "the victims' work may add up to more than 64 bits" {
+  most = u64.max_value()
+  expect aborts_for([(1, most - 1, [3]), (2, most - 1, [3]), (3, most, [1, 2])])
+    == [Abort { victim: 3, chain: [3, 1] }]
 }

@@ -39,8 +39,9 @@ fn Model.cheapest(self, ids: [Id]) -> Id {
   ids.first_where(id => not ids.any(other => @is_cheaper(other, id))) else panic("no cheapest")
 }
 
-// Breaks the loop whose cheapest member costs most, and so on until none is left.
-fn Model.victims(self) -> List<Id> {
+// Breaks the loop whose cheapest member costs most, and so on until none is left. The waiter
+// goes in place of several victims if that loses no more work, unless it's protected.
+fn Model.victims(self, waiter: Transaction) -> List<Id> {
   var loops = @loops(), victims = List<Id>()
   while not loops.is_empty() {
     var victim = @cheapest(loops[0])
@@ -52,6 +53,8 @@ fn Model.victims(self) -> List<Id> {
     loops.retain(chain => not chain.has(victim))
   }
 
+  lost = victims.sum(id => i128(@reports[id].work))
+  if victims.size > 1 and waiter.retries < patience and waiter.work <= lost { return [waiter.id] }
   victims
 }
 
@@ -85,7 +88,7 @@ fn check_wait(
 
   aborts = breaker.wait(waiter, holders)
   victims = aborts.map(abort => abort.victim)
-  expect victims == model.victims()
+  expect victims == model.victims(waiter)
 
   loops = model.loops()
   for abort in aborts {
