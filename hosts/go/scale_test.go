@@ -1,0 +1,92 @@
+package deadlock
+
+import (
+	"testing"
+	"time"
+)
+
+// At this size a step that was quadratic would take minutes.
+const crowd = 200_000
+
+// closeLoops reports the last wait of a large deadlock, checks how many aborts it gets, and then
+// finishes everyone.
+func closeLoops(t *testing.T, b *Breaker, want int, waiter Transaction, holders ...ID) []Abort {
+	start := time.Now()
+	aborts := wait(t, b, waiter, holders...)
+	t.Logf("the last wait took %v, with %d MB held", time.Since(start), b.state.heap.size>>20)
+	if len(aborts) != want {
+		t.Fatalf("got %d aborts, want %d", len(aborts), want)
+	}
+	for id := range ID(crowd + 1) {
+		must(t, b.Finish(id))
+	}
+	expectIdle(t, b, true)
+	return aborts
+}
+
+func TestLongLoop(t *testing.T) {
+	for name, work := range map[string]func(ID) uint64{
+		"rising work":  func(id ID) uint64 { return uint64(id) },
+		"falling work": func(id ID) uint64 { return uint64(crowd - id) },
+	} {
+		t.Run(name, func(t *testing.T) {
+			b := newBreaker(t)
+			for id := ID(1); id <= crowd; id++ {
+				wait(t, b, Transaction{ID: id, Work: work(id)}, id-1)
+			}
+			abort := closeLoops(t, b, 1, Transaction{ID: 0, Work: crowd}, crowd)[0]
+			if len(abort.Chain) != crowd+1 || work(abort.Victim) > 1 {
+				t.Fatalf("aborted %d, with a chain of %d", abort.Victim, len(abort.Chain))
+			}
+		})
+	}
+}
+
+func TestManyLoopsAtOnce(t *testing.T) {
+	b := newBreaker(t)
+	var readers []ID
+	for id := ID(1); id <= crowd; id++ {
+		wait(t, b, Transaction{ID: id, Work: 1}, 0)
+		readers = append(readers, id)
+	}
+	closeLoops(t, b, crowd, Transaction{ID: 0, Retries: 3}, readers...)
+}
+
+// Each waits on all that came before it, so there are too many loops to list.
+func TestDenseQueue(t *testing.T) {
+	b := newBreaker(t)
+	ahead := []ID{0}
+	for id := ID(1); id <= 1000; id++ {
+		wait(t, b, Transaction{ID: id, Work: 1}, ahead...)
+		ahead = append(ahead, id)
+	}
+	closeLoops(t, b, 1000, Transaction{ID: 0, Retries: 3}, ahead[1:]...)
+}
+
+func TestEndedWaitsFreeTheirMemory(t *testing.T) {
+	b := newBreaker(t)
+	deadlock := func(id ID) {
+		wait(t, b, Transaction{ID: id}, id+1)
+		wait(t, b, Transaction{ID: id + 1}, id)
+		must(t, b.Finish(id))
+		must(t, b.Finish(id+1))
+	}
+	for id := range ID(1000) {
+		deadlock(id)
+	}
+	warm := b.state.heap.size
+	for id := range ID(crowd) {
+		deadlock(id)
+	}
+	if b.state.heap.size > warm {
+		t.Fatalf("the heap grew from %d to %d bytes", warm, b.state.heap.size)
+	}
+}
+
+func BenchmarkWaitAndFinish(t *testing.B) {
+	b := newBreaker(t)
+	for id := range ID(t.N) {
+		wait(t, b, Transaction{ID: id + 1}, id)
+		must(t, b.Finish(id+1))
+	}
+}
