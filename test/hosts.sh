@@ -6,3 +6,4 @@ stet build --lib c deadlock.stet -o hosts/go/lib
 cd hosts/go
 go vet ./...
 go test -race -count=1 -timeout 120s ./...
+go run ./cmd/bank | grep "^30 jobs committed"
