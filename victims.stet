@@ -1,5 +1,6 @@
 // Chooses whom to abort when a wait closes one or more loops.
 
+import ./loops { is_loop, is_waited_on, is_waiting, search_reaches_all }
 import ./policy { Id, Policy, Transaction }
 import ./trail { Trail }
 import ./waits { WaitGraph }
@@ -12,8 +13,54 @@ pub data Abort {
   chain: List<Id>,
 }
 
+// Each victim is in a real loop that begins with `waiter`, and that no other abort breaks.
+pub spec fn are_all_needed(graph: WaitGraph, waiter: Id, aborts: [Abort]) -> Bool {
+  every i, abort in aborts {
+    is_loop(graph, abort.chain)
+      and abort.chain[0] == waiter
+      and every j, other in aborts { abort.chain.has(other.victim) == (i == j) }
+  }
+}
+
+// Every loop through `waiter` loses a member.
+pub spec fn break_all_loops(graph: WaitGraph, waiter: Id, aborts: [Abort]) -> Bool {
+  every chain: List<Id> {
+    if is_loop(graph, chain) and chain.has(waiter) {
+      any abort in aborts { chain.has(abort.victim) }
+    }
+  }
+}
+
+// The victim loses to everyone else in its chain.
+pub spec fn is_cheapest(graph: WaitGraph, policy: Policy, abort: Abort) -> Bool {
+  every id in abort.chain {
+    id == abort.victim
+      or (graph.report(abort.victim) is some(victim)
+        and graph.report(id) is some(other)
+        and policy.loses_to(victim, other))
+  }
+}
+
+// Aborting the cheapest of each loop would take several aborts, and lose at least the waiter's
+// work.
+pub spec fn is_worth_going_alone(graph: WaitGraph, policy: Policy, waiter: Transaction) -> Bool {
+  waiter.retries < policy.patience and any others: List<Abort> {
+    others.size > 1
+      and are_all_needed(graph, waiter.id, others)
+      and every other in others { is_cheapest(graph, policy, other) }
+      and waiter.work <= others.sum(other => graph.report(other.victim)?.work else 0)
+  }
+}
+
 // Returns the aborts that break every loop through `waiter`.
 pub fn choose(graph: WaitGraph, policy: Policy, waiter: Transaction) -> List<Abort> {
+  claim are_all_needed(graph, waiter.id, result)
+  claim break_all_loops(graph, waiter.id, result)
+  claim every abort in result {
+    is_cheapest(graph, policy, abort)
+      or (abort.victim == waiter.id and is_worth_going_alone(graph, policy, waiter))
+  }
+
   aborts = cheapest_of_each_loop(graph, policy, waiter.id)
 
   // The waiter is in every one of the loops, so it can go in place of all their victims.
@@ -27,6 +74,8 @@ pub fn choose(graph: WaitGraph, policy: Policy, waiter: Transaction) -> List<Abo
 }
 
 fn lost_work(graph: WaitGraph, aborts: [Abort]) -> i128 {
+  claim result == aborts.sum(abort => graph.report(abort.victim)?.work else 0)
+
   aborts.sum(abort => i128(graph.report(abort.victim)?.work else panic("a victim is waiting")))
 }
 
@@ -34,14 +83,37 @@ fn lost_work(graph: WaitGraph, aborts: [Abort]) -> i128 {
 // loop among those that were spared before it. Breaking one loop at a time would be simpler, but a
 // later abort could then make an earlier one needless.
 fn cheapest_of_each_loop(graph: WaitGraph, policy: Policy, waiter: Id) -> List<Abort> {
-  if graph.waiters_on(waiter).is_empty() { return [] }
+  claim are_all_needed(graph, waiter, result)
+  claim break_all_loops(graph, waiter, result)
+  claim every abort in result { is_cheapest(graph, policy, abort) }
 
-  reached = reachable(graph, waiter)
-  if not reached.any(id => graph.waits(id, waiter)) { return [] }
-
-  candidates = reached.filter_map(id => graph.report(id)).sorted_by(each => policy.rank(each))
+  reached = suspects(graph, waiter)
+  candidates = ranked(graph, policy, reached)
   var aborts = List<Abort>(), spared = Set<Id>(), trail = Trail()
-  for candidate in reverse candidates {
+  for at, candidate in reverse candidates {
+    invariant trail.starts_from(graph, waiter) and trail.covers(graph, waiter, id => spared.has(id))
+    invariant every i in 0..at { not spared.has(candidates[i].id) }
+    invariant every id: Id {
+      if spared.has(id) {
+        any i in at..candidates.size { candidates[i].id == id }
+      }
+    }
+
+    invariant every i in at..candidates.size {
+      spared.has(candidates[i].id) or any abort in aborts { abort.victim == candidates[i].id }
+    }
+
+    invariant every abort in aborts {
+      not spared.has(abort.victim) and every i in 0..at { candidates[i].id != abort.victim }
+    }
+
+    invariant every abort in aborts {
+      every id in abort.chain { id == abort.victim or spared.has(id) }
+    }
+
+    invariant are_all_needed(graph, waiter, aborts)
+    invariant every abort in aborts { is_cheapest(graph, policy, abort) }
+
     if trail.admit(graph, waiter, spared, candidate.id) is some(chain) {
       aborts.push(Abort { victim: candidate.id, chain })
     } else {
@@ -49,16 +121,80 @@ fn cheapest_of_each_loop(graph: WaitGraph, policy: Policy, waiter: Id) -> List<A
     }
   }
 
+  prove every chain: List<Id> {
+    if is_loop(graph, chain) and chain.has(waiter) {
+      any abort in aborts { chain.has(abort.victim) }
+    }
+  } by {
+    prove every id in chain { reached.has(id) }
+    if every abort in aborts { not chain.has(abort.victim) } {
+      prove every id in chain { graph.report(id) is not none } by { is_waiting(graph, chain, id) }
+      prove every id in chain { spared.has(id) }
+      search_reaches_all(graph, chain, waiter, id => trail.has(id))
+      is_waited_on(graph, chain, waiter)
+    }
+  }
+
   aborts
+}
+
+// Returns those that could be in a loop through `waiter`, which is nobody unless there is one.
+fn suspects(graph: WaitGraph, waiter: Id) -> Set<Id> {
+  claim every chain: List<Id> {
+    if is_loop(graph, chain) and chain.has(waiter) {
+      every id in chain { result.has(id) }
+    }
+  } by {
+    is_waited_on(graph, chain, waiter)
+  }
+
+  if graph.waiters_on(waiter).is_empty() { return Set() }
+
+  reached = reachable(graph, waiter)
+  prove every chain: List<Id> {
+    if is_loop(graph, chain) and chain.has(waiter) {
+      every id in chain { reached.has(id) }
+    }
+  } by {
+    search_reaches_all(graph, chain, waiter, id => reached.has(id))
+  }
+
+  if reached.any(id => graph.waits(id, waiter)) { reached } else { Set() }
 }
 
 // Returns `start` and all that it waits on, directly or through others.
 fn reachable(graph: WaitGraph, start: Id) -> Set<Id> {
+  claim result.has(start)
+  claim every a: Id, b: Id {
+    if result.has(a) and graph.waits(a, b) { result.has(b) }
+  }
+
   var reached = Set.of([start]), at = 0
   while at < reached.size {
+    invariant 0 <= at <= reached.size and reached.has(start)
+    invariant every i in 0..at {
+      every b: Id {
+        if graph.waits(reached.key_at(i), b) { reached.has(b) }
+      }
+    }
+
     reached.add_all(graph.holders_of(reached.key_at(at)))
     at += 1
   }
 
   reached
+}
+
+// Returns the reports of those among `ids` that are waiting, from the lowest rank to the highest.
+fn ranked(graph: WaitGraph, policy: Policy, ids: Set<Id>) -> List<Transaction> {
+  claim every report in result { graph.report(report.id) == report }
+  claim every id: Id {
+    if ids.has(id) and graph.report(id) is some(report) { result.has(report) }
+  }
+
+  claim every j in 0..result.size {
+    every i in 0..j { policy.loses_to(result[i], result[j]) }
+  }
+
+  ids.filter_map(id => graph.report(id)).sorted_by(report => policy.rank(report))
 }

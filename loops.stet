@@ -1,0 +1,76 @@
+// What a deadlock is, for claims. None of this is compiled.
+
+import ./policy { Id }
+import ./waits { WaitGraph }
+
+// Each in the chain waits on the next.
+pub spec fn is_path(graph: WaitGraph, chain: [Id]) -> Bool {
+  every i in 1..chain.size { graph.waits(chain[i - 1], chain[i]) }
+}
+
+// Each in the chain waits on the next, and the last waits on the first.
+pub spec fn is_loop(graph: WaitGraph, chain: [Id]) -> Bool {
+  chain.size > 0 and is_path(graph, chain) and graph.waits(chain[chain.size - 1], chain[0])
+}
+
+// A search that follows every wait between a loop's members gets from any of them to all of them.
+pub proof fn search_reaches_all(
+  graph: WaitGraph,
+  chain: [Id],
+  start: Id,
+  is_reached: fn(Id) -> Bool,
+) {
+  require is_loop(graph, chain), chain.has(start), is_reached(start)
+  require follows_waits(graph, chain, is_reached)
+
+  claim every id in chain { is_reached(id) }
+
+  at = chain.find(start) else return
+  reached_along(graph, chain, is_reached, at, chain.size - 1)
+  prove every i in 0..chain.size { is_reached(chain[i]) } by {
+    reached_along(graph, chain, is_reached, 0, i)
+  }
+}
+
+pub spec fn follows_waits(graph: WaitGraph, chain: [Id], is_reached: fn(Id) -> Bool) -> Bool {
+  every a in chain {
+    every b in chain {
+      if is_reached(a) and graph.waits(a, b) { is_reached(b) }
+    }
+  }
+}
+
+proof fn reached_along(
+  graph: WaitGraph,
+  chain: [Id],
+  is_reached: fn(Id) -> Bool,
+  first: Int,
+  last: Int,
+) {
+  require 0 <= first <= last < chain.size, is_path(graph, chain), is_reached(chain[first])
+  require follows_waits(graph, chain, is_reached)
+
+  claim is_reached(chain[last])
+
+  if first < last { reached_along(graph, chain, is_reached, first, last - 1) }
+}
+
+// Each member of a loop is waited on by a member.
+pub proof fn is_waited_on(graph: WaitGraph, chain: [Id], member: Id) {
+  require is_loop(graph, chain), chain.has(member)
+
+  claim any id in chain { graph.waits(id, member) }
+
+  at = chain.find(member) else return
+  prove graph.waits(chain[if at == 0 { chain.size - 1 } else { at - 1 }], member)
+}
+
+// Each member of a loop waits on a member.
+pub proof fn is_waiting(graph: WaitGraph, chain: [Id], member: Id) {
+  require is_loop(graph, chain), chain.has(member)
+
+  claim any id in chain { graph.waits(member, id) }
+
+  at = chain.find(member) else return
+  prove graph.waits(member, chain[if at == chain.size - 1 { 0 } else { at + 1 }])
+}
