@@ -2,6 +2,10 @@
 
 pub module
 
+// A panic would cost the service every wait that it has reported.
+must only panic explicitly
+
+import ./loops { is_loop, is_waiting }
 import ./policy { Policy }
 import ./victims
 import ./waits { WaitGraph }
@@ -22,36 +26,138 @@ pub type Breaker {
   // was chosen, and a loop through that wait would cost somebody else a needless abort.
   aborted: Set<Id>,
 }
+  // No call leaves a deadlock standing.
+  claim every chain: List<Id> { not is_loop(@graph, chain) }
+
+  // A victim waits on nobody, so it can't be in another loop.
+  claim every a: Id, b: Id {
+    if @graph.waits(a, b) { not @aborted.has(a) }
+  }
 
 // A job that has been retried `patience` times is protected, and from then on only loses to older
 // jobs that are protected too.
 export fn Breaker.new(patience: u32) -> Breaker {
+  claim result.policy.patience == patience and result.aborted.is_empty()
+  claim every a: Id, b: Id { not result.graph.waits(a, b) }
+
   Breaker { policy: Policy { patience }, graph: WaitGraph(), aborted: Set() }
 }
 
 // Records that `waiter` now waits on all of `holders`, in place of whomever it waited on before.
 // Returns the transactions that have to be aborted, whose own waits end at once.
 export fn Breaker.wait(edit self, waiter: Transaction, holders: [Id]) -> List<Abort> fails Refusal {
+  // All that has been reported, including this wait, before anyone is aborted.
+  spec reported = with_wait(old @graph, waiter, holders)
+
+  claim fails == ((old @aborted).has(waiter.id) or holders.has(waiter.id))
+  claim if fails { identical(self, old self) }
+  claim @policy == old @policy
+
+  claim if succeeds { victims.are_all_needed(reported, waiter.id, result) }
+  claim if succeeds { victims.are_fair(reported, @policy, waiter, result) }
+
+  // A job that has been retried enough only loses to others that have been too, and are older.
+  claim if succeeds {
+    every abort in result {
+      if reported.report(abort.victim) is some(victim) and victim.retries >= @policy.patience {
+        every id in abort.chain {
+          id == victim.id
+            or (reported.report(id) is some(other)
+              and other.retries >= @policy.patience
+              and (other.job, other.id) < (victim.job, victim.id))
+        }
+      }
+    }
+  }
+
+  // The victims' waits end, and no others do.
+  claim if succeeds {
+    every id: Id {
+      @aborted.has(id) == ((old @aborted).has(id) or any abort in result { abort.victim == id })
+    }
+  }
+
+  claim if succeeds {
+    every a: Id, b: Id {
+      @graph.waits(a, b) == (reported.waits(a, b) and not @aborted.has(a))
+    }
+  }
+
+  claim if succeeds {
+    every id: Id { @aborted.has(id) or @graph.report(id) == reported.report(id) }
+  }
+
   if @aborted.has(waiter.id) { fail :already_aborted }
   if holders.has(waiter.id) { fail :waits_on_itself }
 
   // There was no loop before this wait, so any loop now goes through the waiter.
   @graph.set_waits(waiter, holders)
   aborts = victims.choose(@graph, @policy, waiter)
-  for abort in aborts {
+  spec tangled = @graph
+  for at, abort in aborts {
+    invariant @policy == old @policy
+    invariant every id: Id {
+      @aborted.has(id) == ((old @aborted).has(id) or any i in 0..at { aborts[i].victim == id })
+    }
+
+    invariant every a: Id, b: Id {
+      @graph.waits(a, b) == (tangled.waits(a, b) and not @aborted.has(a))
+    }
+
+    invariant every id: Id { @aborted.has(id) or @graph.report(id) == tangled.report(id) }
+
     @graph.remove_waiter(abort.victim)
     @aborted.add(abort.victim)
+  }
+
+  prove every chain: List<Id> { not is_loop(@graph, chain) } by {
+    if is_loop(@graph, chain) {
+      prove is_loop(tangled, chain)
+      prove not is_loop(old @graph, chain)
+      prove chain.has(waiter.id)
+      prove every id in chain { not @aborted.has(id) } by { is_waiting(@graph, chain, id) }
+    }
   }
 
   aborts
 }
 
+// Lets a claim speak of the graph as it is partway through `wait`.
+fn with_wait(graph: WaitGraph, waiter: Transaction, holders: [Id]) -> WaitGraph {
+  var next = graph
+  next.set_waits(waiter, holders)
+  next
+}
+
 // Records that a transaction no longer waits on anyone. Others may still wait on it.
-export fn Breaker.stop_waiting(edit self, id: Id) { @graph.remove_waiter(id) }
+export fn Breaker.stop_waiting(edit self, id: Id) {
+  claim every a: Id, b: Id { @graph.waits(a, b) == ((old @graph).waits(a, b) and a != id) }
+  claim every other: Id {
+    other == id or @graph.report(other) == (old @graph).report(other)
+  }
+
+  claim @aborted == old @aborted and @policy == old @policy
+
+  @graph.remove_waiter(id)
+}
 
 // Records that a transaction has committed or rolled back, so that it neither waits nor is waited
 // on. Its id can then be used again.
 export fn Breaker.finish(edit self, id: Id) {
+  claim every a: Id, b: Id {
+    @graph.waits(a, b) == ((old @graph).waits(a, b) and a != id and b != id)
+  }
+
+  claim every other: Id {
+    other == id or @graph.report(other) == (old @graph).report(other)
+  }
+
+  claim every other: Id {
+    @aborted.has(other) == ((old @aborted).has(other) and other != id)
+  }
+
+  claim @policy == old @policy
+
   @graph.remove_waiter(id)
   @graph.remove_holder(id)
   @aborted.swap_remove(id)

@@ -32,7 +32,7 @@ pub spec fn break_all_loops(graph: WaitGraph, waiter: Id, aborts: [Abort]) -> Bo
 }
 
 // The victim loses to everyone else in its chain.
-pub spec fn is_cheapest(graph: WaitGraph, policy: Policy, abort: Abort) -> Bool {
+spec fn is_cheapest(graph: WaitGraph, policy: Policy, abort: Abort) -> Bool {
   every id in abort.chain {
     id == abort.victim
       or (graph.report(abort.victim) is some(victim)
@@ -43,7 +43,7 @@ pub spec fn is_cheapest(graph: WaitGraph, policy: Policy, abort: Abort) -> Bool 
 
 // Aborting the cheapest of each loop would take several aborts, and lose at least the waiter's
 // work.
-pub spec fn is_worth_going_alone(graph: WaitGraph, policy: Policy, waiter: Transaction) -> Bool {
+spec fn is_worth_going_alone(graph: WaitGraph, policy: Policy, waiter: Transaction) -> Bool {
   waiter.retries < policy.patience and any others: List<Abort> {
     others.size > 1
       and are_all_needed(graph, waiter.id, others)
@@ -52,14 +52,24 @@ pub spec fn is_worth_going_alone(graph: WaitGraph, policy: Policy, waiter: Trans
   }
 }
 
+// Each victim is the cheapest in its chain, or else is the waiter and goes in place of several.
+pub spec fn are_fair(
+  graph: WaitGraph,
+  policy: Policy,
+  waiter: Transaction,
+  aborts: [Abort],
+) -> Bool {
+  every abort in aborts {
+    is_cheapest(graph, policy, abort)
+      or (abort.victim == waiter.id and is_worth_going_alone(graph, policy, waiter))
+  }
+}
+
 // Returns the aborts that break every loop through `waiter`.
 pub fn choose(graph: WaitGraph, policy: Policy, waiter: Transaction) -> List<Abort> {
   claim are_all_needed(graph, waiter.id, result)
   claim break_all_loops(graph, waiter.id, result)
-  claim every abort in result {
-    is_cheapest(graph, policy, abort)
-      or (abort.victim == waiter.id and is_worth_going_alone(graph, policy, waiter))
-  }
+  claim are_fair(graph, policy, waiter, result)
 
   aborts = cheapest_of_each_loop(graph, policy, waiter.id)
 
