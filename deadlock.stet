@@ -3,7 +3,7 @@
 pub module
 
 // A panic would cost the service every wait that it has reported.
-must only panic explicitly
+must not panic
 
 import ./loops { is_loop, is_waiting }
 import ./policy { Policy }

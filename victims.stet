@@ -84,6 +84,8 @@ pub fn choose(graph: WaitGraph, policy: Policy, waiter: Transaction) -> List<Abo
 }
 
 fn lost_work(graph: WaitGraph, aborts: [Abort]) -> i128 {
+  proved require every abort in aborts { graph.report(abort.victim) is not none }
+
   claim result == aborts.sum(abort => graph.report(abort.victim)?.work else 0)
 
   aborts.sum(abort => i128(graph.report(abort.victim)?.work else panic("a victim is waiting")))
@@ -96,6 +98,7 @@ fn cheapest_of_each_loop(graph: WaitGraph, policy: Policy, waiter: Id) -> List<A
   claim are_all_needed(graph, waiter, result)
   claim break_all_loops(graph, waiter, result)
   claim every abort in result { is_cheapest(graph, policy, abort) }
+  claim every abort in result { graph.report(abort.victim) is not none }
 
   reached = suspects(graph, waiter)
   candidates = ranked(graph, policy, reached)
