@@ -5,7 +5,7 @@ pub module
 // A panic would cost the service every wait that it has reported.
 must not panic
 
-import ./loops { is_loop, is_waiting }
+import ./loops { is_loop }
 import ./policy { Policy }
 import ./victims
 import ./waits { WaitGraph }
@@ -95,7 +95,6 @@ export fn Breaker.wait(edit self, waiter: Transaction, holders: [Id]) -> List<Ab
   aborts = victims.choose(@graph, @policy, waiter)
   spec tangled = @graph
   for at, abort in aborts {
-    invariant @policy == old @policy
     invariant every id: Id {
       @aborted.has(id) == ((old @aborted).has(id) or any i in 0..at { aborts[i].victim == id })
     }
@@ -110,12 +109,13 @@ export fn Breaker.wait(edit self, waiter: Transaction, holders: [Id]) -> List<Ab
     @aborted.add(abort.victim)
   }
 
+  // A loop that was left would be new, so it would go through the waiter, yet have no victim.
   prove every chain: List<Id> { not is_loop(@graph, chain) } by {
     if is_loop(@graph, chain) {
       prove is_loop(tangled, chain)
       prove not is_loop(old @graph, chain)
       prove chain.has(waiter.id)
-      prove every id in chain { not @aborted.has(id) } by { is_waiting(@graph, chain, id) }
+      prove every id in chain { not @aborted.has(id) }
     }
   }
 

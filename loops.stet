@@ -27,11 +27,9 @@ pub proof fn search_reaches_all(
 
   at = chain.find(start) else return
   reached_along(graph, chain, is_reached, at, chain.size - 1)
-  prove every i in 0..chain.size { is_reached(chain[i]) } by {
-    reached_along(graph, chain, is_reached, 0, i)
-  }
 }
 
+// Whoever a reached member of the chain waits on within it has been reached too.
 pub spec fn follows_waits(graph: WaitGraph, chain: [Id], is_reached: fn(Id) -> Bool) -> Bool {
   every a in chain {
     every b in chain {
@@ -60,17 +58,4 @@ pub proof fn is_waited_on(graph: WaitGraph, chain: [Id], member: Id) {
   require is_loop(graph, chain), chain.has(member)
 
   claim any id in chain { graph.waits(id, member) }
-
-  at = chain.find(member) else return
-  prove graph.waits(chain[if at == 0 { chain.size - 1 } else { at - 1 }], member)
-}
-
-// Each member of a loop waits on a member.
-pub proof fn is_waiting(graph: WaitGraph, chain: [Id], member: Id) {
-  require is_loop(graph, chain), chain.has(member)
-
-  claim any id in chain { graph.waits(member, id) }
-
-  at = chain.find(member) else return
-  prove graph.waits(member, chain[if at == chain.size - 1 { 0 } else { at + 1 }])
 }

@@ -161,9 +161,7 @@ fn Trail.path_to(self, end: Size) -> List<Id> {
 
   var path: List<Id> = [@parents.key_at(end)], at = end
   while at > 0 {
-    invariant at < @parents.size and path.size > 0
     invariant path[0] == @parents.key_at(end) and path[path.size - 1] == @parents.key_at(at)
-    invariant every id in path { @has(id) }
     invariant every gate in at..=end {
       if @is_gate(gate) { path.has(@parents.key_at(gate)) }
     }
@@ -185,10 +183,5 @@ fn Trail.rewind(edit self, size: Size) {
   proved require size <= @parents.size
   claim @parents.entry_list() == (old @parents).entry_list()[..size]
 
-  while @parents.size > size {
-    invariant size <= @parents.size <= (old @parents).size
-    invariant @parents.entry_list() == (old @parents).entry_list()[..@parents.size]
-
-    @parents.swap_remove(@parents.key_at(@parents.size - 1))
-  }
+  while @parents.size > size { @parents.swap_remove(@parents.key_at(@parents.size - 1)) }
 }

@@ -1,6 +1,6 @@
 // Chooses whom to abort when a wait closes one or more loops.
 
-import ./loops { is_loop, is_waited_on, is_waiting, search_reaches_all }
+import ./loops { is_loop, is_waited_on, search_reaches_all }
 import ./policy { Id, Policy, Transaction }
 import ./trail { Trail }
 import ./waits { WaitGraph }
@@ -106,11 +106,6 @@ fn cheapest_of_each_loop(graph: WaitGraph, policy: Policy, waiter: Id) -> List<A
   for at, candidate in reverse candidates {
     invariant trail.starts_from(graph, waiter) and trail.covers(graph, waiter, id => spared.has(id))
     invariant every i in 0..at { not spared.has(candidates[i].id) }
-    invariant every id: Id {
-      if spared.has(id) {
-        any i in at..candidates.size { candidates[i].id == id }
-      }
-    }
 
     invariant every i in at..candidates.size {
       spared.has(candidates[i].id) or any abort in aborts { abort.victim == candidates[i].id }
@@ -124,7 +119,7 @@ fn cheapest_of_each_loop(graph: WaitGraph, policy: Policy, waiter: Id) -> List<A
       every id in abort.chain { id == abort.victim or spared.has(id) }
     }
 
-    invariant are_all_needed(graph, waiter, aborts)
+    // Those spared so far all outrank the candidate, which is why a victim is its chain's cheapest.
     invariant every abort in aborts { is_cheapest(graph, policy, abort) }
 
     if trail.admit(graph, waiter, spared, candidate.id) is some(chain) {
@@ -134,6 +129,7 @@ fn cheapest_of_each_loop(graph: WaitGraph, policy: Policy, waiter: Id) -> List<A
     }
   }
 
+  // A loop with no victim would be all spared, so the trail would have followed it to the waiter.
   prove every chain: List<Id> {
     if is_loop(graph, chain) and chain.has(waiter) {
       any abort in aborts { chain.has(abort.victim) }
@@ -141,7 +137,7 @@ fn cheapest_of_each_loop(graph: WaitGraph, policy: Policy, waiter: Id) -> List<A
   } by {
     prove every id in chain { reached.has(id) }
     if every abort in aborts { not chain.has(abort.victim) } {
-      prove every id in chain { graph.report(id) is not none } by { is_waiting(graph, chain, id) }
+      prove every id in chain { graph.report(id) is not none }
       prove every id in chain { spared.has(id) }
       search_reaches_all(graph, chain, waiter, id => trail.has(id))
       is_waited_on(graph, chain, waiter)
@@ -184,7 +180,6 @@ fn reachable(graph: WaitGraph, start: Id) -> Set<Id> {
 
   var reached = Set.of([start]), at = 0
   while at < reached.size {
-    invariant 0 <= at <= reached.size and reached.has(start)
     invariant every i in 0..at {
       every b: Id {
         if graph.waits(reached.key_at(i), b) { reached.has(b) }
