@@ -82,10 +82,10 @@ Proved of the Stet code, for any sequence of calls:
   has done no more work than the several it replaces.
 - A protected job only loses to older protected jobs.
 - Each call starts and ends just the waits that it should, and a refused one changes nothing.
-- No call panics, unless memory runs out.
+- Every call ends, and none panics, unless memory runs out.
 
 Only tested:
-- That calls end, how fast they are, and that finished transactions leave nothing behind.
+- How fast calls are, and that finished transactions leave nothing behind.
 - That a chain names nobody twice, and that the waiter goes alone whenever it should. The tests
   compare every answer with a model that lists all the loops.
 - The Go wrapper, including calls from many goroutines at once. If memory runs out, it returns

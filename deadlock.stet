@@ -5,6 +5,9 @@ pub module
 // A panic would cost the service every wait that it has reported.
 must not panic
 
+// The service makes each call under the mutex that guards all of its locks.
+must terminate
+
 import ./loops { is_loop }
 import ./policy { Policy }
 import ./victims

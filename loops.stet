@@ -59,3 +59,13 @@ pub proof fn is_waited_on(graph: WaitGraph, chain: [Id], member: Id) {
 
   claim any id in chain { graph.waits(id, member) }
 }
+
+// A search that only follows waits, and lists nobody twice, runs out of transactions to reach.
+pub proof fn search_is_bounded(graph: WaitGraph, start: Id, reached: [Id]) {
+  require reached.all_distinct(id => id)
+  require every id in reached { id == start or graph.all_holders().has(id) }
+
+  claim reached.size <= graph.all_holders().size + 1
+
+  pigeonhole(reached, id => id, graph.all_holders() + [start])
+}

@@ -10,6 +10,9 @@ pub fn Relation.new() -> Relation { Relation {} }
 
 pub fn Relation.has(self, a: Id, b: Id) -> Bool { @sets.get(a) is some(set) and set.has(b) }
 
+// The ids that have a set.
+pub spec fn Relation.firsts(self) -> [Id] { @sets.keys() }
+
 // An id's set is dropped with its last pair, so an empty relation keeps nothing.
 pub fn Relation.is_empty(self) -> Bool { @sets.is_empty() }
 

@@ -1,6 +1,6 @@
 // A breadth-first search that can be resumed, and rewound to an earlier point.
 
-import ./loops { is_loop, is_path }
+import ./loops { is_loop, is_path, search_is_bounded }
 import ./policy { Id }
 import ./waits { WaitGraph }
 
@@ -71,6 +71,7 @@ pub fn Trail.admit(
 
   var at = start
   while at < @parents.size {
+    decreases graph.all_holders().size + 1 - at
     invariant start <= at <= @parents.size and start < @parents.size
     invariant @starts_from(graph, waiter)
     invariant @parents.entry_list()[..start] == (old @parents).entry_list()
@@ -87,6 +88,7 @@ pub fn Trail.admit(
       }
     }
 
+    proof search_is_bounded(graph, waiter, @parents.keys())
     holders = graph.holders_of(@parents.key_at(at))
     if holders.has(waiter) {
       chain = @path_to(at)

@@ -1,6 +1,6 @@
 // Chooses whom to abort when a wait closes one or more loops.
 
-import ./loops { is_loop, is_waited_on, search_reaches_all }
+import ./loops { is_loop, is_waited_on, search_is_bounded, search_reaches_all }
 import ./policy { Id, Policy, Transaction }
 import ./trail { Trail }
 import ./waits { WaitGraph }
@@ -180,12 +180,18 @@ fn reachable(graph: WaitGraph, start: Id) -> Set<Id> {
 
   var reached = Set.of([start]), at = 0
   while at < reached.size {
+    decreases graph.all_holders().size + 1 - at
+    invariant every id: Id {
+      if reached.has(id) { id == start or graph.all_holders().has(id) }
+    }
+
     invariant every i in 0..at {
       every b: Id {
         if graph.waits(reached.key_at(i), b) { reached.has(b) }
       }
     }
 
+    proof search_is_bounded(graph, start, reached.keys())
     reached.add_all(graph.holders_of(reached.key_at(at)))
     at += 1
   }

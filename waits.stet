@@ -42,6 +42,15 @@ pub fn WaitGraph.report(self, id: Id) -> Transaction? {
   @reports.get(id)
 }
 
+// Has everyone that's waited on, and so all that a search could reach.
+pub spec fn WaitGraph.all_holders(self) -> [Id] {
+  claim every a: Id, b: Id {
+    if @waits(a, b) { result.has(b) }
+  }
+
+  @waiters.firsts()
+}
+
 pub fn WaitGraph.is_empty(self) -> Bool {
   @holders.is_empty() and @waiters.is_empty() and @reports.is_empty()
 }
