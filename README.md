@@ -75,7 +75,8 @@ one costlier one aren't looked for.
 
 ## What's proved, and what's tested
 Proved of the Stet code, for any sequence of calls:
-- Every chain is a loop of waits that are in force, and its victim is in it.
+- Every chain is a loop of waits that are in force. It begins with the waiter, has its victim in
+  it, and names nobody twice.
 - No loop is left after any call.
 - No victim's chain has another victim in it, so no abort is needless.
 - A victim is the cheapest in its chain by the order above, or else it's an unprotected waiter that
@@ -86,8 +87,8 @@ Proved of the Stet code, for any sequence of calls:
 
 Only tested:
 - How fast calls are, and that finished transactions leave nothing behind.
-- That a chain names nobody twice, and that the waiter goes alone whenever it should. The tests
-  compare every answer with a model that lists all the loops.
+- That the waiter goes alone whenever it should. The tests compare every answer with a model that
+  lists all the loops.
 - The Go wrapper, including calls from many goroutines at once. If memory runs out, it returns
   `ErrLost` from then on.
 - That every job commits in the end, which the demo's test checks. It also depends on your locks

@@ -62,6 +62,7 @@ pub fn Trail.admit(
     @covers(graph, waiter, id => spared.has(id))
       and is_loop(graph, chain)
       and chain[0] == waiter
+      and chain.all_distinct(id => id)
       and chain.has(candidate)
       and every id in chain { id == candidate or spared.has(id) }
   }
@@ -151,6 +152,7 @@ fn Trail.path_to(self, end: Size) -> List<Id> {
     and result[0] == @parents.key_at(0)
     and result[result.size - 1] == @parents.key_at(end)
   claim every id in result { @has(id) }
+  claim result.all_distinct(id => id)
   claim every gate in 0..=end {
     if @is_gate(gate) { result.has(@parents.key_at(gate)) }
   }
@@ -164,6 +166,8 @@ fn Trail.path_to(self, end: Size) -> List<Id> {
   var path: List<Id> = [@parents.key_at(end)], at = end
   while at > 0 {
     invariant path[0] == @parents.key_at(end) and path[path.size - 1] == @parents.key_at(at)
+    invariant path.all_distinct(id => id)
+    invariant every id in path { @parents.position(id) is some(p) and p >= at }
     invariant every gate in at..=end {
       if @is_gate(gate) { path.has(@parents.key_at(gate)) }
     }

@@ -13,11 +13,13 @@ pub data Abort {
   chain: List<Id>,
 }
 
-// Each victim is in a real loop that begins with `waiter`, and that no other abort breaks.
+// Each victim is in a real loop that begins with `waiter`, that names nobody twice, and that no
+// other abort breaks.
 pub spec fn are_all_needed(graph: WaitGraph, waiter: Id, aborts: [Abort]) -> Bool {
   every i, abort in aborts {
     is_loop(graph, abort.chain)
       and abort.chain[0] == waiter
+      and abort.chain.all_distinct(id => id)
       and every j, other in aborts { abort.chain.has(other.victim) == (i == j) }
   }
 }
