@@ -79,16 +79,15 @@ Proved of the Stet code, for any sequence of calls:
   it, and names nobody twice.
 - No loop is left after any call.
 - No victim's chain has another victim in it, so no abort is needless.
-- A victim is the cheapest in its chain by the order above, or else it's an unprotected waiter that
-  has done no more work than the several it replaces.
+- The waiter goes alone exactly when the rule above says so. Otherwise each victim is the cheapest in
+  its chain.
 - A protected job only loses to older protected jobs.
 - Each call starts and ends just the waits that it should, and a refused one changes nothing.
 - Every call ends, and none panics, unless memory runs out.
 
 Only tested:
 - How fast calls are, and that finished transactions leave nothing behind.
-- That the waiter goes alone whenever it should. The tests compare every answer with a model that
-  lists all the loops.
+- That every answer is the same as that of a model that lists all the loops.
 - The Go wrapper, including calls from many goroutines at once. If memory runs out, it returns
   `ErrLost` from then on.
 - That every job commits in the end, which the demo's test checks. It also depends on your locks

@@ -1,5 +1,7 @@
 // Chooses whom to abort when a wait closes one or more loops.
 
+part proofs/victims
+
 import ./loops { is_loop, is_waited_on, search_is_bounded, search_reaches_all }
 import ./policy { Id, Policy, Transaction }
 import ./trail { Trail }
@@ -43,27 +45,43 @@ spec fn is_cheapest(graph: WaitGraph, policy: Policy, abort: Abort) -> Bool {
   }
 }
 
+// These are the usual victims. There's only one such set, as `same_victims` shows.
+spec fn are_cheapest_of_each_loop(
+  graph: WaitGraph,
+  policy: Policy,
+  waiter: Id,
+  aborts: [Abort],
+) -> Bool {
+  are_all_needed(graph, waiter, aborts)
+    and break_all_loops(graph, waiter, aborts)
+    and every abort in aborts { is_cheapest(graph, policy, abort) }
+}
+
+spec fn work_of(graph: WaitGraph, aborts: [Abort]) -> Int {
+  aborts.sum(abort => graph.report(abort.victim)?.work else 0)
+}
+
 // Aborting the cheapest of each loop would take several aborts, and lose at least the waiter's
 // work.
 spec fn is_worth_going_alone(graph: WaitGraph, policy: Policy, waiter: Transaction) -> Bool {
-  waiter.retries < policy.patience and any others: List<Abort> {
-    others.size > 1
-      and are_all_needed(graph, waiter.id, others)
-      and every other in others { is_cheapest(graph, policy, other) }
-      and waiter.work <= others.sum(other => graph.report(other.victim)?.work else 0)
+  waiter.retries < policy.patience and any usual: List<Abort> {
+    are_cheapest_of_each_loop(graph, policy, waiter.id, usual)
+      and usual.size > 1
+      and waiter.work <= work_of(graph, usual)
   }
 }
 
-// Each victim is the cheapest in its chain, or else is the waiter and goes in place of several.
+// The waiter goes alone whenever that's worth it. Otherwise each victim is its chain's cheapest.
 pub spec fn are_fair(
   graph: WaitGraph,
   policy: Policy,
   waiter: Transaction,
   aborts: [Abort],
 ) -> Bool {
-  every abort in aborts {
-    is_cheapest(graph, policy, abort)
-      or (abort.victim == waiter.id and is_worth_going_alone(graph, policy, waiter))
+  if is_worth_going_alone(graph, policy, waiter) {
+    aborts.size == 1 and aborts[0].victim == waiter.id
+  } else {
+    every abort in aborts { is_cheapest(graph, policy, abort) }
   }
 }
 
@@ -74,6 +92,13 @@ pub fn choose(graph: WaitGraph, policy: Policy, waiter: Transaction) -> List<Abo
   claim are_fair(graph, policy, waiter, result)
 
   aborts = cheapest_of_each_loop(graph, policy, waiter.id)
+  prove every usual: List<Abort> {
+    if are_cheapest_of_each_loop(graph, policy, waiter.id, usual) {
+      usual.size == aborts.size and work_of(graph, usual) == work_of(graph, aborts)
+    }
+  } by {
+    same_victims(graph, policy, waiter.id, usual, aborts)
+  }
 
   // The waiter is in every one of the loops, so it can go in place of all their victims.
   if aborts.size > 1
@@ -88,7 +113,7 @@ pub fn choose(graph: WaitGraph, policy: Policy, waiter: Transaction) -> List<Abo
 fn lost_work(graph: WaitGraph, aborts: [Abort]) -> i128 {
   proved require every abort in aborts { graph.report(abort.victim) is not none }
 
-  claim result == aborts.sum(abort => graph.report(abort.victim)?.work else 0)
+  claim result == work_of(graph, aborts)
 
   aborts.sum(abort => i128(graph.report(abort.victim)?.work else panic("a victim is waiting")))
 }
@@ -97,9 +122,7 @@ fn lost_work(graph: WaitGraph, aborts: [Abort]) -> i128 {
 // loop among those that were spared before it. Breaking one loop at a time would be simpler, but a
 // later abort could then make an earlier one needless.
 fn cheapest_of_each_loop(graph: WaitGraph, policy: Policy, waiter: Id) -> List<Abort> {
-  claim are_all_needed(graph, waiter, result)
-  claim break_all_loops(graph, waiter, result)
-  claim every abort in result { is_cheapest(graph, policy, abort) }
+  claim are_cheapest_of_each_loop(graph, policy, waiter, result)
   claim every abort in result { graph.report(abort.victim) is not none }
 
   reached = suspects(graph, waiter)

@@ -1,0 +1,76 @@
+// Shows that the rules leave no choice of victims, however the loops are searched.
+
+part of victims
+
+proof fn same_victims(
+  graph: WaitGraph,
+  policy: Policy,
+  waiter: Id,
+  ours: [Abort],
+  theirs: [Abort],
+) {
+  require are_cheapest_of_each_loop(graph, policy, waiter, ours)
+  require are_cheapest_of_each_loop(graph, policy, waiter, theirs)
+
+  claim ours.size == theirs.size and work_of(graph, ours) == work_of(graph, theirs)
+
+  prove every abort in ours { has_victim(theirs, abort.victim) } by {
+    is_shared(graph, policy, waiter, ours, theirs, abort)
+  }
+
+  prove every abort in theirs { has_victim(ours, abort.victim) } by {
+    is_shared(graph, policy, waiter, theirs, ours, abort)
+  }
+
+  prove ours.all_distinct(abort => abort.victim)
+  prove theirs.all_distinct(abort => abort.victim)
+
+  subset_loses_no_more(graph, ours, theirs)
+  subset_loses_no_more(graph, theirs, ours)
+}
+
+spec fn has_victim(aborts: [Abort], id: Id) -> Bool {
+  any abort in aborts { abort.victim == id }
+}
+
+// They have to abort somebody in our chain. Anyone but our victim would outrank it, and so by
+// induction be a victim of ours too, which would make this abort needless.
+proof fn is_shared(
+  graph: WaitGraph,
+  policy: Policy,
+  waiter: Id,
+  ours: [Abort],
+  theirs: [Abort],
+  abort: Abort,
+) {
+  require are_cheapest_of_each_loop(graph, policy, waiter, ours), ours.has(abort)
+  require are_cheapest_of_each_loop(graph, policy, waiter, theirs)
+  decreases distance_from_top(policy, graph.report(abort.victim))
+
+  claim has_victim(theirs, abort.victim)
+
+  prove is_loop(graph, abort.chain) and abort.chain.has(waiter)
+
+  other = theirs.first_where(each => abort.chain.has(each.victim)) else return
+  if other.victim != abort.victim { is_shared(graph, policy, waiter, theirs, ours, other) }
+}
+
+// Packs a transaction's rank into one number, which gets smaller as the rank rises.
+spec fn distance_from_top(policy: Policy, report: Transaction?) -> Int {
+  Transaction { id, job, work, retries } = report else return 0
+  youth = job * (1 << 64) + id
+  if retries >= policy.patience { return youth }
+  cheapness = ((1 << 64) - work) * (1 << 32) - retries
+  cheapness * (1 << 128) + youth
+}
+
+proof fn subset_loses_no_more(graph: WaitGraph, part: [Abort], whole: [Abort]) {
+  require part.all_distinct(abort => abort.victim)
+  require every abort in part { has_victim(whole, abort.victim) }
+
+  claim part.size <= whole.size and work_of(graph, part) <= work_of(graph, whole)
+
+  last = part.last() else return
+  at = whole.find_where(abort => abort.victim == last.victim) else return
+  subset_loses_no_more(graph, part[..part.size - 1], whole.without(at))
+}
