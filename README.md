@@ -83,10 +83,12 @@ Proved of the Stet code, for any sequence of calls:
   its chain.
 - A protected job only loses to older protected jobs.
 - Each call starts and ends just the waits that it should, and a refused one changes nothing.
+- `Finish` leaves no record of the transaction, and `IsIdle` is true exactly when there's no record
+  of anyone.
 - Every call ends, and none panics, unless memory runs out.
 
 Only tested:
-- How fast calls are, and that finished transactions leave nothing behind.
+- How fast calls are, and that the memory of ended waits is used again.
 - That every answer is the same as that of a model that lists all the loops.
 - The Go wrapper, including calls from many goroutines at once. If memory runs out, it returns
   `ErrLost` from then on.

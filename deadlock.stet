@@ -37,11 +37,23 @@ pub type Breaker {
     if @graph.waits(a, b) { not @aborted.has(a) }
   }
 
+  claim every id: Id {
+    if @aborted.has(id) { @graph.report(id) is none }
+  }
+
+// Whether anything at all is kept about a transaction.
+spec fn Breaker.remembers(self, id: Id) -> Bool {
+  @graph.report(id) is not none
+    or @aborted.has(id)
+    or any other: Id { @graph.waits(id, other) or @graph.waits(other, id) }
+}
+
 // A job that has been retried `patience` times is protected, and from then on only loses to older
 // jobs that are protected too.
 export fn Breaker.new(patience: u32) -> Breaker {
   claim result.policy.patience == patience and result.aborted.is_empty()
   claim every a: Id, b: Id { not result.graph.waits(a, b) }
+  claim result.is_idle()
 
   Breaker { policy: Policy { patience }, graph: WaitGraph(), aborted: Set() }
 }
@@ -53,6 +65,8 @@ export fn Breaker.wait(edit self, waiter: Transaction, holders: [Id]) -> List<Ab
   spec reported = with_wait(old @graph, waiter, holders)
 
   claim fails == ((old @aborted).has(waiter.id) or holders.has(waiter.id))
+  claim if (old @aborted).has(waiter.id) { fails :already_aborted }
+  claim if fails :already_aborted { (old @aborted).has(waiter.id) }
   claim if fails { identical(self, old self) }
   claim @policy == old @policy
 
@@ -87,7 +101,9 @@ export fn Breaker.wait(edit self, waiter: Transaction, holders: [Id]) -> List<Ab
   }
 
   claim if succeeds {
-    every id: Id { @aborted.has(id) or @graph.report(id) == reported.report(id) }
+    every id: Id {
+      @graph.report(id) == if @aborted.has(id) { none } else { reported.report(id) }
+    }
   }
 
   if @aborted.has(waiter.id) { fail :already_aborted }
@@ -106,7 +122,9 @@ export fn Breaker.wait(edit self, waiter: Transaction, holders: [Id]) -> List<Ab
       @graph.waits(a, b) == (tangled.waits(a, b) and not @aborted.has(a))
     }
 
-    invariant every id: Id { @aborted.has(id) or @graph.report(id) == tangled.report(id) }
+    invariant every id: Id {
+      @graph.report(id) == if @aborted.has(id) { none } else { tangled.report(id) }
+    }
 
     @graph.remove_waiter(abort.victim)
     @aborted.add(abort.victim)
@@ -135,6 +153,7 @@ fn with_wait(graph: WaitGraph, waiter: Transaction, holders: [Id]) -> WaitGraph 
 // Records that a transaction no longer waits on anyone. Others may still wait on it.
 export fn Breaker.stop_waiting(edit self, id: Id) {
   claim every a: Id, b: Id { @graph.waits(a, b) == ((old @graph).waits(a, b) and a != id) }
+  claim @graph.report(id) is none
   claim every other: Id {
     other == id or @graph.report(other) == (old @graph).report(other)
   }
@@ -147,6 +166,7 @@ export fn Breaker.stop_waiting(edit self, id: Id) {
 // Records that a transaction has committed or rolled back, so that it neither waits nor is waited
 // on. Its id can then be used again.
 export fn Breaker.finish(edit self, id: Id) {
+  claim not @remembers(id)
   claim every a: Id, b: Id {
     @graph.waits(a, b) == ((old @graph).waits(a, b) and a != id and b != id)
   }
@@ -167,4 +187,9 @@ export fn Breaker.finish(edit self, id: Id) {
 }
 
 // Returns true if nothing is recorded, as should be the case when no transaction is running.
-export fn Breaker.is_idle(self) -> Bool { @graph.is_empty() and @aborted.is_empty() }
+export fn Breaker.is_idle(self) -> Bool {
+  claim result == every id: Id { not @remembers(id) }
+
+  prove if not @aborted.is_empty() { @remembers(@aborted.key_at(0)) }
+  @graph.is_empty() and @aborted.is_empty()
+}

@@ -5,16 +5,26 @@ import ./policy { Id }
 const nobody: Set<Id> = Set()
 
 pub type Relation { sets: Map<Id, Set<Id>> = Map() }
+  // An id's set is dropped with its last pair, so nothing is kept for an id that's in no pair.
+  claim every _, set in @sets { not set.is_empty() }
 
-pub fn Relation.new() -> Relation { Relation {} }
+pub fn Relation.new() -> Relation {
+  claim every a: Id, b: Id { not result.has(a, b) }
+
+  Relation {}
+}
 
 pub fn Relation.has(self, a: Id, b: Id) -> Bool { @sets.get(a) is some(set) and set.has(b) }
 
 // The ids that have a set.
 pub spec fn Relation.firsts(self) -> [Id] { @sets.keys() }
 
-// An id's set is dropped with its last pair, so an empty relation keeps nothing.
-pub fn Relation.is_empty(self) -> Bool { @sets.is_empty() }
+pub fn Relation.is_empty(self) -> Bool {
+  claim result == every a: Id, b: Id { not @has(a, b) }
+
+  prove if not @sets.is_empty() { @has(@sets.key_at(0), @sets.value_at(0).key_at(0)) }
+  @sets.is_empty()
+}
 
 // Returns the ids that `a` is paired with.
 pub fn Relation.get(self, a: Id) -> read Set<Id> {

@@ -13,6 +13,7 @@ pub type WaitGraph { holders: Relation, waiters: Relation, reports: Map<Id, Tran
 
 pub fn WaitGraph.new() -> WaitGraph {
   claim every a: Id, b: Id { not result.waits(a, b) }
+  claim every id: Id { result.report(id) is none }
 
   WaitGraph { holders: Relation(), waiters: Relation(), reports: Map() }
 }
@@ -31,8 +32,8 @@ pub fn WaitGraph.waiters_on(self, holder: Id) -> read Set<Id> {
   @waiters.get(holder)
 }
 
-// Returns what was reported with a transaction's current wait. One that isn't waiting can't be in
-// a loop, so nothing is kept about it.
+// Returns what was reported with a transaction's last wait. That's kept until `remove_waiter`, even
+// if it has no holders left.
 pub fn WaitGraph.report(self, id: Id) -> Transaction? {
   claim if result is some(report) { report.id == id }
   claim if result is none {
@@ -52,6 +53,9 @@ pub spec fn WaitGraph.all_holders(self) -> [Id] {
 }
 
 pub fn WaitGraph.is_empty(self) -> Bool {
+  claim result == every id: Id { @report(id) is none }
+
+  prove if not @reports.is_empty() { @report(@reports.key_at(0)) is not none }
   @holders.is_empty() and @waiters.is_empty() and @reports.is_empty()
 }
 
