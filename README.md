@@ -82,9 +82,11 @@ Proved of the Stet code, for any sequence of calls:
 - The waiter goes alone exactly when the rule above says so. Otherwise each victim is the cheapest in
   its chain.
 - A protected job only loses to older protected jobs.
+- Over any run, the job with the lowest `Job` never loses again once it has lost `patience` times,
+  provided that its `Retries` counts its losses.
 - Each call starts and ends just the waits that it should, and a refused one changes nothing.
 - `Finish` leaves no record of the transaction, and `IsIdle` is true exactly when there's no record
-  of anyone.
+  of anyone. So it's true once all that called `Wait` have finished.
 - Every call ends, and none panics, unless memory runs out.
 
 Only tested:

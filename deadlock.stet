@@ -41,6 +41,15 @@ pub type Breaker {
     if @aborted.has(id) { @graph.report(id) is none }
   }
 
+pub spec fn Breaker.patience(self) -> u32 { @policy.patience }
+
+// What was reported with a transaction's last wait, until it stops waiting or is aborted.
+pub spec fn Breaker.report(self, id: Id) -> Transaction? { @graph.report(id) }
+
+pub spec fn Breaker.is_unfinished(self, id: Id) -> Bool {
+  @report(id) is not none or @aborted.has(id)
+}
+
 // Whether anything at all is kept about a transaction.
 spec fn Breaker.remembers(self, id: Id) -> Bool {
   @graph.report(id) is not none
@@ -72,6 +81,13 @@ export fn Breaker.wait(edit self, waiter: Transaction, holders: [Id]) -> List<Ab
 
   claim if succeeds { victims.are_all_needed(reported, waiter.id, result) }
   claim if succeeds { victims.are_fair(reported, @policy, waiter, result) }
+
+  // It takes two to deadlock, so every victim loses to somebody.
+  claim if succeeds {
+    every abort in result {
+      any id in abort.chain { id != abort.victim }
+    }
+  }
 
   // A job that has been retried enough only loses to others that have been too, and are older.
   claim if succeeds {
@@ -113,6 +129,8 @@ export fn Breaker.wait(edit self, waiter: Transaction, holders: [Id]) -> List<Ab
   @graph.set_waits(waiter, holders)
   aborts = victims.choose(@graph, @policy, waiter)
   spec tangled = @graph
+  prove every id: Id { not tangled.waits(id, id) } by { prove not is_loop(old @graph, [id]) }
+  prove every abort in aborts { abort.chain.size > 1 and abort.chain[0] != abort.chain[1] }
   for at, abort in aborts {
     invariant every id: Id {
       @aborted.has(id) == ((old @aborted).has(id) or any i in 0..at { aborts[i].victim == id })
