@@ -3,9 +3,8 @@
 import deadlock { Abort, Breaker, Id, Transaction }
 import random
 
-const patience: u32 = 2
-
 type Model {
+  patience: u32,
   waits: List<(Id, Id)> = [],
   reports: Map<Id, Transaction> = Map(),
   aborted: List<Id> = [],
@@ -27,7 +26,7 @@ fn Model.loops(self) -> List<List<Id>> { @reports.keys().flat_map(id => @loops_f
 
 fn Model.is_cheaper(self, first: Id, second: Id) -> Bool {
   (a, b) = (@reports[first], @reports[second])
-  match (a.retries >= patience, b.retries >= patience) {
+  match (a.retries >= @patience, b.retries >= @patience) {
     (false, false) => (a.work, a.retries, b.job, b.id) < (b.work, b.retries, a.job, a.id)
     (false, true) => true
     (true, false) => false
@@ -54,14 +53,18 @@ fn Model.victims(self, waiter: Transaction) -> List<Id> {
   }
 
   lost = victims.sum(id => i128(@reports[id].work))
-  if victims.size > 1 and waiter.retries < patience and waiter.work <= lost { return [waiter.id] }
+  if victims.size > 1 and waiter.retries < @patience and waiter.work <= lost { return [waiter.id] }
   victims
 }
 
-fn Model.stop_waiting(edit self, id: Id) { @waits.retain(pair => pair.0 != id) }
+fn Model.stop_waiting(edit self, id: Id) {
+  @waits.retain(pair => pair.0 != id)
+  @reports.swap_remove(id)
+}
 
 fn Model.finish(edit self, id: Id) {
-  @waits.retain(pair => pair.0 != id and pair.1 != id)
+  @stop_waiting(id)
+  @waits.retain(pair => pair.1 != id)
   @aborted.retain(each => each != id)
 }
 
@@ -105,8 +108,8 @@ fn check_wait(
 type Few = u64 where it < 5
 type Step = wait(Transaction, Few, List<Few>) | stop_waiting(Few) | finish(Few)
 
-test "any steps give the model's answers, and leave nothing behind" (steps: [Step]) {
-  var breaker = Breaker(patience), model = Model {}
+test "any steps give the model's answers, and leave nothing behind" (patience: u32, steps: [Step]) {
+  var breaker = Breaker(patience), model = Model { patience }
   for step in steps {
     match step {
       :wait(report, id, holders) => {
@@ -122,6 +125,8 @@ test "any steps give the model's answers, and leave nothing behind" (steps: [Ste
         model.finish(id)
       }
     }
+
+    expect breaker.is_idle() == (model.reports.is_empty() and model.aborted.is_empty())
   }
 
   for id in u64(0)..5 { breaker.finish(id) }
@@ -130,7 +135,12 @@ test "any steps give the model's answers, and leave nothing behind" (steps: [Ste
 
 // Generated steps seldom close several loops at once, so this keeps eight transactions crowded.
 test "a long, crowded run gives the model's answers" {
-  var breaker = Breaker(patience), model = Model {}, rng = random.new(1), multiple_aborts = 0
+  patience = each(u32(0), 1, 2, 7, u32.max_value())
+
+  // Retries fall on both sides of `patience`, wherever there's room.
+  retry_counts = [-2, -1, 0, 1].filter_map(gap => u32.of(Int(patience) + gap))
+  var breaker = Breaker(patience), model = Model { patience }
+  var rng = random.new(1), multiple_aborts = 0
   for _ in 0..60_000 {
     id = Id(rng.below(8))
     if model.aborted.has(id) or rng.below(10) == 0 {
@@ -139,7 +149,8 @@ test "a long, crowded run gives the model's answers" {
       continue
     }
 
-    (job, work, retries) = (u64(rng.below(4)), u64(rng.below(6)), u32(rng.below(3)))
+    (job, work) = (u64(rng.below(4)), u64(rng.below(6)))
+    retries = retry_counts[rng.below(retry_counts.size)]
     holders = List.filled_by(rng.below(5), _ => Id(rng.below(8))).filter(holder => holder != id)
     aborts = check_wait(edit breaker, edit model, Transaction { id, job, work, retries }, holders)
     if aborts.size > 1 { multiple_aborts += 1 }
