@@ -91,9 +91,9 @@ Proved of the Stet code, for any sequence of calls:
 
 Only tested:
 - How fast calls are, and that the memory of ended waits is used again.
-- That every answer is the same as that of a model that lists all the loops.
 - The Go wrapper, including calls from many goroutines at once. If memory runs out, it returns
-  `ErrLost` from then on.
+  `ErrLost` from then on. Both in Stet and through Go, long runs at several values of `patience` are
+  compared with a model that lists all the loops.
 - That every job commits in the end, which the demo's test checks. It also depends on your locks
   letting the winner go ahead.
 
