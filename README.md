@@ -57,6 +57,8 @@ wait(deadlock.Transaction{ID: 2, Job: 2, Work: 90}, 1) // This closes the loop.
   believes reports in the order that they arrive, and a stale one could get the wrong job aborted.
 - Roll back every victim, which may be the waiter itself. Until you call `Finish` for a victim, its
   own `Wait` returns `ErrAlreadyAborted`.
+- Grant each lock in the order that it was asked for, as the demo does, or newcomers can starve a job
+  that's never aborted. A waiter's holders then include the conflicting requests queued ahead of it.
 - On a retry, add one to `Retries` and **keep `Job` the same**. The ID of the first attempt will do,
   if your IDs rise.
 

@@ -3,6 +3,7 @@ package main
 import (
 	"errors"
 	"log"
+	"slices"
 	"sync"
 
 	"deadlock"
@@ -17,24 +18,34 @@ const (
 	exclusive
 )
 
+type request struct {
+	id   deadlock.ID
+	mode mode
+}
+
 // lockTable is the part of a database service that talks to the breaker. Every report is made
 // under mu, so the breaker hears of changes in the order that they happen.
+//
+// Each lock is granted in the order that it was asked for. The breaker only decides who is aborted,
+// so without a queue, newcomers could keep taking a lock from under the job that it had spared.
 type lockTable struct {
 	breaker *deadlock.Breaker
 	onAbort func(deadlock.Abort) // Called under mu.
 
 	mu      sync.Mutex
 	changed *sync.Cond
-	held    []map[deadlock.ID]mode // The holders of each account's lock.
+	queues  [][]request // For each account, those that hold its lock and then those that wait.
 	victims map[deadlock.ID]bool
 }
 
 func newLockTable(accounts int, breaker *deadlock.Breaker, onAbort func(deadlock.Abort)) *lockTable {
-	table := &lockTable{breaker: breaker, onAbort: onAbort, victims: map[deadlock.ID]bool{}}
-	table.changed = sync.NewCond(&table.mu)
-	for range accounts {
-		table.held = append(table.held, map[deadlock.ID]mode{})
+	table := &lockTable{
+		breaker: breaker,
+		onAbort: onAbort,
+		queues:  make([][]request, accounts),
+		victims: map[deadlock.ID]bool{},
 	}
+	table.changed = sync.NewCond(&table.mu)
 	return table
 }
 
@@ -42,12 +53,12 @@ func newLockTable(accounts int, breaker *deadlock.Breaker, onAbort func(deadlock
 func (table *lockTable) acquire(tx deadlock.Transaction, account int, want mode) error {
 	table.mu.Lock()
 	defer table.mu.Unlock()
+	mine := request{tx.ID, want}
+	table.queues[account] = append(table.queues[account], mine)
 	for !table.victims[tx.ID] {
-		blockers := table.blockers(tx.ID, account, want)
+		blockers := table.blockers(account, mine)
 		if len(blockers) == 0 {
 			must(table.breaker.StopWaiting(tx.ID))
-			table.held[account][tx.ID] = want
-			table.changed.Broadcast() // The lock's other waiters have a new holder to report.
 			return nil
 		}
 
@@ -65,12 +76,14 @@ func (table *lockTable) acquire(tx deadlock.Transaction, account int, want mode)
 	return errAborted
 }
 
-// blockers returns the transactions that stand between id and a lock.
-func (table *lockTable) blockers(id deadlock.ID, account int, want mode) []deadlock.ID {
+// blockers returns the transactions that stand between a request and its lock. Those that are only
+// queued ahead of it count too, or a deadlock that runs through the queue would be missed.
+func (table *lockTable) blockers(account int, mine request) []deadlock.ID {
+	queue := table.queues[account]
 	var blockers []deadlock.ID
-	for holder, has := range table.held[account] {
-		if holder != id && (has == exclusive || want == exclusive) {
-			blockers = append(blockers, holder)
+	for _, ahead := range queue[:slices.Index(queue, mine)] {
+		if ahead.id != mine.id && (ahead.mode == exclusive || mine.mode == exclusive) {
+			blockers = append(blockers, ahead.id)
 		}
 	}
 	return blockers
@@ -80,8 +93,8 @@ func (table *lockTable) blockers(id deadlock.ID, account int, want mode) []deadl
 func (table *lockTable) finish(id deadlock.ID) {
 	table.mu.Lock()
 	defer table.mu.Unlock()
-	for _, holders := range table.held {
-		delete(holders, id)
+	for account, queue := range table.queues {
+		table.queues[account] = slices.DeleteFunc(queue, func(r request) bool { return r.id == id })
 	}
 	delete(table.victims, id)
 	must(table.breaker.Finish(id))

@@ -83,7 +83,6 @@ func (b *bank) retry(job func(*deadlock.Transaction) error) uint32 {
 		if err == nil {
 			return retries
 		}
-		time.Sleep(stepTime) // These locks have no queue, so let the winner take them first.
 	}
 }
 

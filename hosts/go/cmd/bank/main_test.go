@@ -9,12 +9,7 @@ import (
 
 // A missed deadlock would hang this test, and the audits check that no money is lost on the way.
 func TestEveryJobCommits(t *testing.T) {
-	breaker, err := deadlock.New(patience)
-	if err != nil {
-		t.Fatal(err)
-	}
-	defer breaker.Close()
-
+	breaker := newBreaker(t, patience)
 	var b *bank
 	aborts := 0
 	b = newBank(breaker, func(abort deadlock.Abort) {
@@ -22,9 +17,10 @@ func TestEveryJobCommits(t *testing.T) {
 		if !slices.Contains(abort.Chain, abort.Victim) {
 			t.Errorf("%v: the victim is a bystander", abort)
 		}
-		for _, id := range abort.Chain {
-			if b.locks.victims[id] || !holdsALock(b.locks, id) {
-				t.Errorf("%v: %d is rolling back, or holds no lock", abort, id)
+		for i, id := range abort.Chain {
+			next := abort.Chain[(i+1)%len(abort.Chain)]
+			if b.locks.victims[id] || !isStuckBehind(b.locks, id, next) {
+				t.Errorf("%v: %d is rolling back, or doesn't wait on %d", abort, id, next)
 			}
 		}
 	})
@@ -42,10 +38,14 @@ func TestEveryJobCommits(t *testing.T) {
 	}
 }
 
-func holdsALock(table *lockTable, id deadlock.ID) bool {
-	for _, holders := range table.held {
-		if _, ok := holders[id]; ok {
-			return true
+func isStuckBehind(table *lockTable, waiter, holder deadlock.ID) bool {
+	for _, queue := range table.queues {
+		for i, behind := range queue {
+			for _, ahead := range queue[:i] {
+				if behind.id == waiter && ahead.id == holder && (behind.mode != shared || ahead.mode != shared) {
+					return true
+				}
+			}
 		}
 	}
 	return false
