@@ -96,8 +96,9 @@ Only tested:
 - The Go wrapper, including calls from many goroutines at once. If memory runs out, it returns
   `ErrLost` from then on. Both in Stet and through Go, long runs at several values of `patience` are
   compared with a model that lists all the loops.
-- That every job commits in the end, which the demo's test checks. It also depends on your locks
-  letting the winner go ahead.
+- That every job commits in the end, and so that each becomes the oldest in turn. That depends on
+  your locks too. The demo's test runs jobs that are always the cheapest in an endless crowd, and
+  checks each abort against the limit on the oldest job's losses.
 
 ## Speed
 On one test machine, a plain `Wait` and its `Finish` took 0.6 µs together, and breaking a loop of
