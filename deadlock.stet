@@ -130,7 +130,6 @@ export fn Breaker.wait(edit self, waiter: Transaction, holders: [Id]) -> List<Ab
   aborts = victims.choose(@graph, @policy, waiter)
   spec tangled = @graph
   prove every id: Id { not tangled.waits(id, id) } by { prove not is_loop(old @graph, [id]) }
-  prove every abort in aborts { abort.chain.size > 1 and abort.chain[0] != abort.chain[1] }
   for at, abort in aborts {
     invariant every id: Id {
       @aborted.has(id) == ((old @aborted).has(id) or any i in 0..at { aborts[i].victim == id })
@@ -208,6 +207,5 @@ export fn Breaker.finish(edit self, id: Id) {
 export fn Breaker.is_idle(self) -> Bool {
   claim result == every id: Id { not @remembers(id) }
 
-  prove if not @aborted.is_empty() { @remembers(@aborted.key_at(0)) }
   @graph.is_empty() and @aborted.is_empty()
 }

@@ -47,7 +47,6 @@ fn make(edit breaker: Breaker, call: Call) -> List<Id> {
 
       prove every abort in aborts { may_lose(old breaker, call, abort.victim) } by {
         if abort.chain.first_where(id => id != abort.victim) is some(rival) {
-          prove report_during(old breaker, call, rival) is not none
           prove may_lose(old breaker, call, abort.victim)
         }
       }

@@ -18,12 +18,10 @@ proof fn same_victims(
     is_shared(graph, policy, waiter, ours, theirs, abort)
   }
 
+  // The same holds the other way round, so each set contains the other.
   prove every abort in theirs { has_victim(ours, abort.victim) } by {
     is_shared(graph, policy, waiter, theirs, ours, abort)
   }
-
-  prove ours.all_distinct(abort => abort.victim)
-  prove theirs.all_distinct(abort => abort.victim)
 
   subset_loses_no_more(graph, ours, theirs)
   subset_loses_no_more(graph, theirs, ours)
@@ -48,8 +46,6 @@ proof fn is_shared(
   decreases distance_from_top(policy, graph.report(abort.victim))
 
   claim has_victim(theirs, abort.victim)
-
-  prove is_loop(graph, abort.chain) and abort.chain.has(waiter)
 
   other = theirs.first_where(each => abort.chain.has(each.victim)) else return
   if other.victim != abort.victim { is_shared(graph, policy, waiter, theirs, ours, other) }
