@@ -9,18 +9,24 @@
   A wait for any one of several, as on a pool of connections, mustn't be reported.
 - **Can a transaction wait on itself?** That's refused, and nothing changes. It's most likely a lock
   upgrade that listed its own shared lock, and aborting it would hurt a transaction that isn't stuck.
+- **Is there a limit on any one job's retries?** Only once it's the oldest. The spec asks that no job
+  loses forever, and a fixed limit for all is impossible, since every job in a loop could be at it.
 
 ## Rules that must always hold
 1. Only a transaction that's really in a deadlock is aborted, and the chain in the log is a loop of
-   waits that were reported and haven't ended.
+   waits that were reported and haven't ended, which names nobody twice.
 2. After the named aborts no loop remains, even if one wait closed several.
 3. Nobody is aborted needlessly: each victim's loop would have outlasted all the other aborts.
-4. The cheapest transaction in a loop goes, unless its retries protect it, or one abort of the waiter
-   can replace several and lose no more work.
+4. The cheapest transaction in a loop goes, unless its retries protect it. An unprotected waiter goes
+   alone whenever that replaces several victims and loses no more work.
 5. No job loses forever: after a set number of retries, it only loses to older jobs.
 6. A wait counts from when it's reported until it ends, and neither longer nor shorter.
+7. Every call ends, since the service makes it under the mutex that guards all of its locks.
+8. A finished transaction leaves nothing behind.
 
 ## Other rules
 - Ids are the service's own. Any 64-bit number will do, including 0, and none has to be registered.
 - Naming a holder twice is the same as naming it once.
+- A transaction whose holders have all finished, or that named none, still counts against `IsIdle`
+  until it stops waiting or finishes.
 - Stopping or finishing a transaction that the library doesn't know does nothing.

@@ -68,7 +68,8 @@ higher `Job`, then the higher `ID`.
 
 A job that has been retried `patience` times, the number that you give `New`, is *protected*. It only
 loses if everyone else in the loop is protected and older, however much work they've done. So the
-oldest job loses at most `patience` times, and each job becomes the oldest in turn.
+oldest job loses at most `patience` times, and each job becomes the oldest in turn. Until it does, a
+job can lose more often than that, to older ones.
 
 If one wait closes several loops, they're all broken, and nobody is named whose loop another abort
 already breaks. If that takes several victims, and the waiter has done no more work than they have
@@ -84,12 +85,16 @@ Proved of the Stet code, for any sequence of calls:
 - The waiter goes alone exactly when the rule above says so. Otherwise each victim is the cheapest in
   its chain.
 - A protected job only loses to older protected jobs.
-- Over any run, the job with the lowest `Job` never loses again once it has lost `patience` times,
-  provided that its `Retries` counts its losses.
+- While a job's `Job` is lower than all the others, it never loses again once it has lost `patience`
+  times, provided that its `Retries` counts its losses. This covers any run, with any newcomers.
 - Each call starts and ends just the waits that it should, and a refused one changes nothing.
 - `Finish` leaves no record of the transaction, and `IsIdle` is true exactly when there's no record
   of anyone. So it's true once all that called `Wait` have finished.
 - Every call ends, and none panics, unless memory runs out.
+
+The proofs are about the waits that you report, and can't tell whether those match your locks. They
+stop at the Stet source, so they don't cover the generated library or cgo. They show that a call ends,
+but not how soon. The rules about whole runs are in [proved.stet](proved.stet).
 
 Only tested:
 - How fast calls are, and that the memory of ended waits is used again.
@@ -103,4 +108,5 @@ Only tested:
 ## Speed
 On one test machine, a plain `Wait` and its `Finish` took 0.6 µs together, and breaking a loop of
 200,000 transactions took 0.1 s. If anyone waits on the waiter, `Wait` searches all the waits ahead of
-it, and may search part of them again for each victim.
+it, and may search part of them again for each victim. In the worst shape that was tried, 1,000 victims
+that all led to the same 1,000 waiters took 0.03 s, and 10,000 of each took 3.5 s.
