@@ -58,3 +58,10 @@ test "the victims' work may add up to more than 64 bits" {
   expect aborts_for([(1, most - 1, [3]), (2, most - 1, [3]), (3, most, [1, 2])])
     == [Abort { victim: 3, chain: [3, 1] }]
 }
+
+// 4 waits on the writer 3, which waits on the readers 1 and 2. They both wait on 4.
+test "a cheap one that's in every loop goes, in place of a costly waiter or of several others" {
+  (work, retries) = (each(u64(20), 21), each(u32(0), 3))
+  expect aborts_for([(1, 10, [4]), (2, 10, [4]), (3, 11, [1, 2]), (4, work, [3])], retries)
+    == [Abort { victim: 3, chain: [4, 3, 1] }]
+}
