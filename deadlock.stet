@@ -81,6 +81,9 @@ export fn Breaker.wait(edit self, waiter: Transaction, holders: [Id]) -> List<Ab
 
   claim if succeeds { victims.are_all_needed(reported, waiter.id, result) }
   claim if succeeds { victims.are_fair(reported, @policy, waiter, result) }
+  claim if succeeds {
+    victims.cost_no_more_than_one(reported, @policy, waiter.id, result)
+  }
 
   // It takes two to deadlock, so every victim loses to somebody.
   claim if succeeds {

@@ -13,6 +13,13 @@ pub spec fn is_loop(graph: WaitGraph, chain: [Id]) -> Bool {
   chain.size > 0 and is_path(graph, chain) and graph.waits(chain[chain.size - 1], chain[0])
 }
 
+// Aborting `id` would by itself break every loop through `waiter`.
+pub spec fn is_in_every_loop(graph: WaitGraph, waiter: Id, id: Id) -> Bool {
+  every chain: List<Id> {
+    if is_loop(graph, chain) and chain.has(waiter) { chain.has(id) }
+  }
+}
+
 // A search that follows every wait between a loop's members gets from any of them to all of them.
 pub proof fn search_reaches_all(
   graph: WaitGraph,

@@ -2,7 +2,7 @@
 
 part proofs/victims
 
-import ./loops { is_loop, is_waited_on, search_is_bounded, search_reaches_all }
+import ./loops { is_in_every_loop, is_loop, is_waited_on, search_is_bounded, search_reaches_all }
 import ./policy { Id, Policy, Transaction }
 import ./trail { Trail }
 import ./waits { WaitGraph }
@@ -82,6 +82,20 @@ pub spec fn are_fair(
     aborts.size == 1 and aborts[0].victim == waiter.id
   } else {
     every abort in aborts { is_cheapest(graph, policy, abort) }
+  }
+}
+
+// No more work is lost than by aborting any one unprotected transaction that would have done.
+pub spec fn cost_no_more_than_one(
+  graph: WaitGraph,
+  policy: Policy,
+  waiter: Id,
+  aborts: [Abort],
+) -> Bool {
+  every id: Id {
+    if is_in_every_loop(graph, waiter, id) and graph.report(id) is some(other) {
+      other.retries >= policy.patience or work_of(graph, aborts) <= other.work
+    }
   }
 }
 
