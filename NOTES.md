@@ -17,8 +17,8 @@
    waits that were reported and haven't ended, which names nobody twice.
 2. After the named aborts no loop remains, even if one wait closed several.
 3. Nobody is aborted needlessly: each victim's loop would have outlasted all the other aborts.
-4. The cheapest transaction in a loop goes, unless its retries protect it. An unprotected waiter goes
-   alone whenever that replaces several victims and loses no more work.
+4. The cheapest transaction in a loop goes, unless its retries protect it. The cheapest unprotected one
+   that's in all of a wait's loops goes alone whenever that replaces several and loses no more work.
 5. No job loses forever: after a set number of retries, it only loses to older jobs.
 6. A wait counts from when it's reported until it ends, and neither longer nor shorter.
 7. Every call ends, since the service makes it under the mutex that guards all of its locks.

@@ -72,9 +72,10 @@ oldest job loses at most `patience` times, and each job becomes the oldest in tu
 job can lose more often than that, to older ones.
 
 If one wait closes several loops, they're all broken, and nobody is named whose loop another abort
-already breaks. If that takes several victims, and the waiter has done no more work than they have
-together, the waiter goes alone, unless it's protected. Other ways to trade several cheap victims for
-one costlier one aren't looked for.
+already breaks. If that takes several victims, the cheapest transaction that's in *every* one of the
+loops goes alone instead, unless it's protected or has done more work than they have together. It may
+be the waiter. So the aborts never lose more work than any one unprotected abort that would have done.
+Some other *group* of victims could still be cheaper, and that isn't looked for.
 
 ## What's proved, and what's tested
 Proved of the Stet code, for any sequence of calls:
@@ -82,8 +83,9 @@ Proved of the Stet code, for any sequence of calls:
   it, and names nobody twice.
 - No loop is left after any call.
 - No victim's chain has another victim in it, so no abort is needless.
-- The waiter goes alone exactly when the rule above says so. Otherwise each victim is the cheapest in
-  its chain.
+- One goes in place of several exactly when the rule above says so. Otherwise each victim is the
+  cheapest in its chain.
+- The aborts lose no more work than aborting any one unprotected transaction that's in all the loops.
 - A protected job only loses to older protected jobs.
 - While a job's `Job` is lower than all the others, it never loses again once it has lost `patience`
   times, provided that its `Retries` counts its losses. This covers any run, with any newcomers.

@@ -80,7 +80,7 @@ export fn Breaker.wait(edit self, waiter: Transaction, holders: [Id]) -> List<Ab
   claim @policy == old @policy
 
   claim if succeeds { victims.are_all_needed(reported, waiter.id, result) }
-  claim if succeeds { victims.are_fair(reported, @policy, waiter, result) }
+  claim if succeeds { victims.are_fair(reported, @policy, waiter.id, result) }
   claim if succeeds {
     victims.cost_no_more_than_one(reported, @policy, waiter.id, result)
   }
@@ -130,7 +130,7 @@ export fn Breaker.wait(edit self, waiter: Transaction, holders: [Id]) -> List<Ab
 
   // There was no loop before this wait, so any loop now goes through the waiter.
   @graph.set_waits(waiter, holders)
-  aborts = victims.choose(@graph, @policy, waiter)
+  aborts = victims.choose(@graph, @policy, waiter.id)
   spec tangled = @graph
   prove every id: Id { not tangled.waits(id, id) } by { prove not is_loop(old @graph, [id]) }
   for at, abort in aborts {

@@ -13,10 +13,21 @@ pub spec fn is_loop(graph: WaitGraph, chain: [Id]) -> Bool {
   chain.size > 0 and is_path(graph, chain) and graph.waits(chain[chain.size - 1], chain[0])
 }
 
+// Lets a claim cover the chains that proofs build, which needn't fit in a List.
+pub spec data Route { ids: List<Id> }
+
 // Aborting `id` would by itself break every loop through `waiter`.
 pub spec fn is_in_every_loop(graph: WaitGraph, waiter: Id, id: Id) -> Bool {
-  every chain: List<Id> {
-    if is_loop(graph, chain) and chain.has(waiter) { chain.has(id) }
+  every route: Route {
+    if is_loop(graph, route.ids) and route.ids.has(waiter) { route.ids.has(id) }
+  }
+}
+
+pub proof fn is_in_this_loop(graph: WaitGraph, waiter: Id, route: Route) {
+  require is_loop(graph, route.ids), route.ids.has(waiter)
+
+  claim every id: Id {
+    if is_in_every_loop(graph, waiter, id) { route.ids.has(id) }
   }
 }
 

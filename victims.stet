@@ -2,7 +2,11 @@
 
 part proofs/victims
 
-import ./loops { is_in_every_loop, is_loop, is_waited_on, search_is_bounded, search_reaches_all }
+import ./bottlenecks
+import ./loops {
+  Route, is_in_every_loop, is_in_this_loop, is_loop, is_waited_on, search_is_bounded,
+  search_reaches_all,
+}
 import ./policy { Id, Policy, Transaction }
 import ./trail { Trail }
 import ./waits { WaitGraph }
@@ -35,14 +39,17 @@ pub spec fn break_all_loops(graph: WaitGraph, waiter: Id, aborts: [Abort]) -> Bo
   }
 }
 
+// `id` is the victim itself, or somebody that it loses to.
+spec fn goes_first(graph: WaitGraph, policy: Policy, victim: Id, id: Id) -> Bool {
+  id == victim
+    or (graph.report(victim) is some(loser)
+      and graph.report(id) is some(other)
+      and policy.loses_to(loser, other))
+}
+
 // The victim loses to everyone else in its chain.
 spec fn is_cheapest(graph: WaitGraph, policy: Policy, abort: Abort) -> Bool {
-  every id in abort.chain {
-    id == abort.victim
-      or (graph.report(abort.victim) is some(victim)
-        and graph.report(id) is some(other)
-        and policy.loses_to(victim, other))
-  }
+  every id in abort.chain { goes_first(graph, policy, abort.victim, id) }
 }
 
 // These are the usual victims. There's only one such set, as `same_victims` shows.
@@ -61,25 +68,28 @@ spec fn work_of(graph: WaitGraph, aborts: [Abort]) -> Int {
   aborts.sum(abort => graph.report(abort.victim)?.work else 0)
 }
 
-// Aborting the cheapest of each loop would take several aborts, and lose at least the waiter's
-// work.
-spec fn is_worth_going_alone(graph: WaitGraph, policy: Policy, waiter: Transaction) -> Bool {
-  waiter.retries < policy.patience and any usual: List<Abort> {
-    are_cheapest_of_each_loop(graph, policy, waiter.id, usual)
-      and usual.size > 1
-      and waiter.work <= work_of(graph, usual)
-  }
+// `id` is unprotected and in every loop, and aborting the cheapest of each loop instead would take
+// several aborts, and lose at least as much work.
+spec fn is_worth_going_alone(graph: WaitGraph, policy: Policy, waiter: Id, id: Id) -> Bool {
+  report = graph.report(id) else return false
+  report.retries < policy.patience
+    and is_in_every_loop(graph, waiter, id)
+    and any usual: List<Abort> {
+      are_cheapest_of_each_loop(graph, policy, waiter, usual)
+        and usual.size > 1
+        and report.work <= work_of(graph, usual)
+    }
 }
 
-// The waiter goes alone whenever that's worth it. Otherwise each victim is its chain's cheapest.
-pub spec fn are_fair(
-  graph: WaitGraph,
-  policy: Policy,
-  waiter: Transaction,
-  aborts: [Abort],
-) -> Bool {
-  if is_worth_going_alone(graph, policy, waiter) {
-    aborts.size == 1 and aborts[0].victim == waiter.id
+// Of those for whom that's worth it, the cheapest goes alone. If there's nobody, each victim is its
+// chain's cheapest.
+pub spec fn are_fair(graph: WaitGraph, policy: Policy, waiter: Id, aborts: [Abort]) -> Bool {
+  if any id: Id { is_worth_going_alone(graph, policy, waiter, id) } {
+    aborts.size == 1
+      and is_worth_going_alone(graph, policy, waiter, aborts[0].victim)
+      and every id: Id {
+        if is_in_every_loop(graph, waiter, id) { goes_first(graph, policy, aborts[0].victim, id) }
+      }
   } else {
     every abort in aborts { is_cheapest(graph, policy, abort) }
   }
@@ -100,28 +110,54 @@ pub spec fn cost_no_more_than_one(
 }
 
 // Returns the aborts that break every loop through `waiter`.
-pub fn choose(graph: WaitGraph, policy: Policy, waiter: Transaction) -> List<Abort> {
-  claim are_all_needed(graph, waiter.id, result)
-  claim break_all_loops(graph, waiter.id, result)
+pub fn choose(graph: WaitGraph, policy: Policy, waiter: Id) -> List<Abort> {
+  claim are_all_needed(graph, waiter, result)
+  claim break_all_loops(graph, waiter, result)
   claim are_fair(graph, policy, waiter, result)
+  claim cost_no_more_than_one(graph, policy, waiter, result)
 
-  aborts = cheapest_of_each_loop(graph, policy, waiter.id)
+  aborts = cheapest_of_each_loop(graph, policy, waiter)
   prove every usual: List<Abort> {
-    if are_cheapest_of_each_loop(graph, policy, waiter.id, usual) {
+    if are_cheapest_of_each_loop(graph, policy, waiter, usual) {
       usual.size == aborts.size and work_of(graph, usual) == work_of(graph, aborts)
     }
   } by {
-    same_victims(graph, policy, waiter.id, usual, aborts)
+    same_victims(graph, policy, waiter, usual, aborts)
   }
 
-  // The waiter is in every one of the loops, so it can go in place of all their victims.
-  if aborts.size > 1
-      and not policy.protects(waiter)
-      and i128(waiter.work) <= lost_work(graph, aborts) {
-    return [Abort { victim: waiter.id, chain: aborts[0].chain }]
+  prove every chain: List<Id> {
+    if is_loop(graph, chain) and chain.has(waiter) {
+      every id: Id {
+        if is_in_every_loop(graph, waiter, id) { chain.has(id) }
+      }
+    }
+  } by {
+    is_in_this_loop(graph, waiter, Route { ids: chain })
+  }
+
+  if aborts.size <= 1 { return aborts }
+
+  // One that's in every loop can go in place of all their victims.
+  chain = aborts[0].chain
+  alone = cheapest_in_every_loop(graph, policy, chain)
+  if not policy.protects(alone) and i128(alone.work) <= lost_work(graph, aborts) {
+    return [Abort { victim: alone.id, chain }]
   }
 
   aborts
+}
+
+// Of those in every loop through the chain's first member, returns the one with the lowest rank.
+fn cheapest_in_every_loop(graph: WaitGraph, policy: Policy, chain: [Id]) -> Transaction {
+  proved require is_loop(graph, chain) and chain.all_distinct(id => id)
+
+  claim graph.report(result.id) == result and is_in_every_loop(graph, chain[0], result.id)
+  claim every id: Id {
+    if is_in_every_loop(graph, chain[0], id) { goes_first(graph, policy, result.id, id) }
+  }
+
+  prove is_in_every_loop(graph, chain[0], chain[0]) and graph.report(chain[0]) is not none
+  ranked(graph, policy, Set.of(bottlenecks.find(graph, chain)))[0]
 }
 
 fn lost_work(graph: WaitGraph, aborts: [Abort]) -> i128 {

@@ -7,9 +7,8 @@ fn aborts_for(rows: [(Id, u64, List<Id>)], retries: u32 = 0) -> List<Abort> {
   }
 
   (id, work, holders) = rows[rows.size - 1]
-  waiter = Transaction { id, work, retries }
-  graph.set_waits(waiter, holders)
-  choose(graph, Policy { patience: 3 }, waiter)
+  graph.set_waits(Transaction { id, work, retries }, holders)
+  choose(graph, Policy { patience: 3 }, id)
 }
 
 test "waits that only meet again further on aren't a loop" {

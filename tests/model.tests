@@ -38,9 +38,9 @@ fn Model.cheapest(self, ids: [Id]) -> Id {
   ids.first_where(id => not ids.any(other => @is_cheaper(other, id))) else panic("no cheapest")
 }
 
-// Breaks the loop whose cheapest member costs most, and so on until none is left. The waiter
-// goes in place of several victims if that loses no more work, unless it's protected.
-fn Model.victims(self, waiter: Transaction) -> List<Id> {
+// Breaks the loop whose cheapest member costs most, and so on until none is left. The cheapest
+// that's in every loop goes in place of several if that loses no more work, unless it's protected.
+fn Model.victims(self) -> List<Id> {
   var loops = @loops(), victims = List<Id>()
   while not loops.is_empty() {
     var victim = @cheapest(loops[0])
@@ -52,8 +52,11 @@ fn Model.victims(self, waiter: Transaction) -> List<Id> {
     loops.retain(chain => not chain.has(victim))
   }
 
+  if victims.size <= 1 { return victims }
+  all_loops = @loops()
+  alone = @reports[@cheapest(all_loops[0].filter(id => all_loops.all(chain => chain.has(id))))]
   lost = victims.sum(id => i128(@reports[id].work))
-  if victims.size > 1 and waiter.retries < @patience and waiter.work <= lost { return [waiter.id] }
+  if alone.retries < @patience and alone.work <= lost { return [alone.id] }
   victims
 }
 
@@ -91,7 +94,7 @@ fn check_wait(
 
   aborts = breaker.wait(waiter, holders)
   victims = aborts.map(abort => abort.victim)
-  expect victims == model.victims(waiter)
+  expect victims == model.victims()
 
   loops = model.loops()
   for abort in aborts {

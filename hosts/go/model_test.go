@@ -67,13 +67,20 @@ func (m *model) usualVictims(loops [][]ID) []ID {
 	return append([]ID{victim}, m.usualVictims(rest)...)
 }
 
-func (m *model) goesAlone(waiter deadlock.Transaction, usual []ID) bool {
+func (m *model) cheapestInEveryLoop(loops [][]ID) ID {
+	common := slices.Clone(loops[0])
+	for _, loop := range loops {
+		common = slices.DeleteFunc(common, func(id ID) bool { return !slices.Contains(loop, id) })
+	}
+	return slices.MinFunc(common, m.compare)
+}
+
+func (m *model) goesAlone(alone deadlock.Transaction, usual []ID) bool {
 	lost := new(big.Int)
 	for _, id := range usual {
 		lost.Add(lost, new(big.Int).SetUint64(m.reports[id].Work))
 	}
-	return len(usual) > 1 && waiter.Retries < m.patience &&
-		new(big.Int).SetUint64(waiter.Work).Cmp(lost) <= 0
+	return alone.Retries < m.patience && new(big.Int).SetUint64(alone.Work).Cmp(lost) <= 0
 }
 
 func (m *model) stopWaiting(id ID) {
@@ -109,8 +116,13 @@ func checkWait(t *testing.T, b *deadlock.Breaker, m *model, waiter deadlock.Tran
 	loops := m.loopsFrom(waiter.ID)
 	want := m.usualVictims(loops)
 	kind := []string{"no victim", "one victim", "several victims"}[min(len(want), 2)]
-	if m.goesAlone(waiter, want) {
-		want, kind = []ID{waiter.ID}, "the waiter alone"
+	if len(want) > 1 {
+		if alone := m.cheapestInEveryLoop(loops); m.goesAlone(m.reports[alone], want) {
+			want, kind = []ID{alone}, "another alone"
+			if alone == waiter.ID {
+				kind = "the waiter alone"
+			}
+		}
 	}
 
 	var victims []ID
@@ -187,7 +199,7 @@ func TestCrowdedRunGivesTheModelsAnswers(t *testing.T) {
 			t.Log(seen)
 			kinds := []string{"no victim", "one victim", "several victims",
 				deadlock.ErrAlreadyAborted.Error(), deadlock.ErrWaitsOnItself.Error()}
-			if patience > 0 { // Otherwise every waiter is protected.
+			if patience > 0 { // Otherwise everyone is protected.
 				kinds = append(kinds, "the waiter alone")
 			}
 			for _, kind := range kinds {
@@ -196,5 +208,36 @@ func TestCrowdedRunGivesTheModelsAnswers(t *testing.T) {
 				}
 			}
 		})
+	}
+}
+
+// A crowded run's loops are short, and seldom share anyone but the waiter. Here each transaction
+// waits on some of the next few, so the loops that 0 closes keep parting and meeting again.
+func TestBraidedLoopsGiveTheModelsAnswers(t *testing.T) {
+	rng := rand.New(rand.NewPCG(1, 2))
+	seen := map[string]int{}
+	for range 10_000 {
+		patience, size := rng.Uint32N(5), 4+rng.IntN(10)
+		b, err := deadlock.New(patience)
+		if err != nil {
+			t.Fatal(err)
+		}
+		m := &model{patience, map[ID]deadlock.Transaction{}, map[ID][]ID{}, map[ID]bool{}}
+		for id := size - 1; id >= 0; id-- {
+			var holders []ID
+			for range 1 + rng.IntN(3) {
+				holders = append(holders, ID(min(id+1+rng.IntN(3), size)%size))
+			}
+			waiter := deadlock.Transaction{ID: ID(id), Job: rng.Uint64N(3), Work: rng.Uint64N(8), Retries: rng.Uint32N(4)}
+			seen[checkWait(t, b, m, waiter, holders)]++
+		}
+		b.Close()
+	}
+
+	t.Log(seen)
+	for _, kind := range []string{"one victim", "several victims", "the waiter alone", "another alone"} {
+		if seen[kind] < 10 {
+			t.Errorf("%q came up only %d times", kind, seen[kind])
+		}
 	}
 }
