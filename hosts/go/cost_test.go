@@ -4,6 +4,7 @@ package deadlock
 // that they don't depend on the machine's speed.
 
 import (
+	"math/rand/v2"
 	"syscall"
 	"testing"
 	"time"
@@ -51,4 +52,34 @@ func TestAQueueMovesUpCheaply(t *testing.T) {
 	must(t, b.Finish(queue[0]))
 	must(t, b.StopWaiting(queue[1]))
 	expectCost(t, 10*recording, func() { reportQueue(t, b, queue[1:]) })
+}
+
+// A report that names no new holder can't close a loop, whatever else it changes, so its cost
+// shouldn't depend on the others' waits.
+func TestReportsThatAddNoWaitAreCheap(t *testing.T) {
+	b, rng := newBreaker(t), rand.New(rand.NewPCG(1, 2))
+	holders := make([][]ID, crowd)
+	recording := cpuTime(t, func() {
+		for id := 1; id < crowd; id++ {
+			for range 1 + rng.IntN(6) {
+				holders[id] = append(holders[id], ID(max(0, id-1-rng.IntN(9))))
+			}
+			wait(t, b, Transaction{ID: ID(id)}, holders[id]...)
+		}
+	})
+
+	expectCost(t, recording, func() {
+		for range crowd / 100 {
+			id := rng.IntN(crowd)
+
+			// Some are dropped, some are repeated, and their order changes.
+			var kept []ID
+			for range rng.IntN(2*len(holders[id]) + 1) {
+				kept = append(kept, holders[id][rng.IntN(len(holders[id]))])
+			}
+			holders[id] = kept
+			waiter := Transaction{ID: ID(id), Work: rng.Uint64N(3), Retries: rng.Uint32N(5)}
+			expectAborts(t, wait(t, b, waiter, kept...), "[]")
+		}
+	})
 }
