@@ -55,6 +55,7 @@ wait(deadlock.Transaction{ID: 2, Job: 2, Work: 90}, 1) // This closes the loop.
 
 - Make each call under the mutex that guards your locks. Any goroutine may call, but the library
   believes reports in the order that they arrive, and a stale one could get the wrong job aborted.
+- `Finish` also ends the waits *on* a transaction, so those behind it needn't report again.
 - Roll back every victim, which may be the waiter itself. Until you call `Finish` for a victim, its
   own `Wait` returns `ErrAlreadyAborted`.
 - Grant each lock in the order that it was asked for, as the demo does, or newcomers can starve a job
@@ -109,6 +110,6 @@ Only tested:
 
 ## Speed
 On one test machine, a plain `Wait` and its `Finish` took 0.6 µs together, and breaking a loop of
-200,000 transactions took 0.1 s. If anyone waits on the waiter, `Wait` searches all the waits ahead of
-it, and may search part of them again for each victim. In the worst shape that was tried, 1,000 victims
+200,000 transactions took 0.1 s. If `Wait` names a new holder, and anyone waits on the waiter, it
+searches all the waits ahead of it, and may search part of them again for each victim. In the worst shape that was tried, 1,000 victims
 that all led to the same 1,000 waiters took 0.03 s, and 10,000 of each took 3.5 s.

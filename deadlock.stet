@@ -128,9 +128,15 @@ export fn Breaker.wait(edit self, waiter: Transaction, holders: [Id]) -> List<Ab
   if @aborted.has(waiter.id) { fail :already_aborted }
   if holders.has(waiter.id) { fail :waits_on_itself }
 
-  // There was no loop before this wait, so any loop now goes through the waiter.
+  // There was no loop before this call, so any loop now goes through a new wait of the waiter's. A
+  // queue reports again each time that it moves up, and that mustn't cost a search.
+  adds_a_wait = holders.any(holder => not @graph.waits(waiter.id, holder))
   @graph.set_waits(waiter, holders)
-  aborts = victims.choose(@graph, @policy, waiter.id)
+  prove every chain: List<Id> { adds_a_wait or not is_loop(@graph, chain) } by {
+    prove not is_loop(old @graph, chain)
+  }
+
+  aborts = if adds_a_wait { victims.choose(@graph, @policy, waiter.id) } else { [] }
   spec tangled = @graph
   prove every id: Id { not tangled.waits(id, id) } by { prove not is_loop(old @graph, [id]) }
   for at, abort in aborts {

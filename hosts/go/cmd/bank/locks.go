@@ -55,22 +55,25 @@ func (table *lockTable) acquire(tx deadlock.Transaction, account int, want mode)
 	defer table.mu.Unlock()
 	mine := request{tx.ID, want}
 	table.queues[account] = append(table.queues[account], mine)
-	for !table.victims[tx.ID] {
+	for isReported := false; !table.victims[tx.ID]; isReported = true {
 		blockers := table.blockers(account, mine)
 		if len(blockers) == 0 {
 			must(table.breaker.StopWaiting(tx.ID))
 			return nil
 		}
 
+		// One report is enough here. Nobody can join the queue ahead of tx, and a blocker only
+		// leaves it by finishing, which the breaker hears of.
+		if isReported {
+			table.changed.Wait()
+			continue
+		}
 		aborts, err := table.breaker.Wait(tx, blockers...)
 		must(err)
 		for _, abort := range aborts {
 			table.onAbort(abort)
 			table.victims[abort.Victim] = true
 			table.changed.Broadcast()
-		}
-		if !table.victims[tx.ID] {
-			table.changed.Wait()
 		}
 	}
 	return errAborted
