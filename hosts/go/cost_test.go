@@ -83,3 +83,23 @@ func TestReportsThatAddNoWaitAreCheap(t *testing.T) {
 		}
 	})
 }
+
+// Writers and then readers queue for a lock. Its holder is stuck, by way of 9000, behind one
+// that now waits on all the readers.
+func TestManyVictimsBehindOneQueueAreCheap(t *testing.T) {
+	const holder, closer = 1, 0
+	b, writers, readers := newBreaker(t), idsFrom(holder, 1000), idsFrom(5000, 2000)
+	recording := cpuTime(t, func() {
+		wait(t, b, Transaction{ID: 9000, Work: 9}, closer)
+		wait(t, b, Transaction{ID: holder, Work: 9}, 9000)
+		reportQueue(t, b, writers)
+		for _, id := range readers {
+			wait(t, b, Transaction{ID: id}, writers...)
+		}
+	})
+	expectCost(t, 5*recording, func() {
+		if aborts := wait(t, b, Transaction{ID: closer, Work: 9}, readers...); len(aborts) != len(readers) {
+			t.Errorf("got %d aborts, want %d", len(aborts), len(readers))
+		}
+	})
+}
