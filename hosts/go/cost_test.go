@@ -103,3 +103,34 @@ func TestManyVictimsBehindOneQueueAreCheap(t *testing.T) {
 		}
 	})
 }
+
+// Each shape has wide and narrow layers that wait on the next, of which one has done the least work.
+func TestBreakingLoopsCostsAboutAsMuchAsRecordingThem(t *testing.T) {
+	rng := rand.New(rand.NewPCG(1, 2))
+	for range 30 {
+		b, next, first := newBreaker(t), []ID{0}, ID(1)
+		recording := cpuTime(t, func() {
+			for _, work := range rng.Perm(6) {
+				layer := idsFrom(first, 10_000)
+				if work > 0 && rng.IntN(2) == 0 {
+					layer = layer[:1+rng.IntN(3)]
+				}
+				for i, id := range layer {
+					holders := next
+					if len(layer) == len(next) {
+						holders = []ID{next[i], next[rng.IntN(len(next))]}
+					}
+					wait(t, b, Transaction{ID: id, Job: rng.Uint64(), Work: uint64(work)}, holders...)
+				}
+				next, first = layer, first+ID(len(layer))
+			}
+		})
+		waiter := Transaction{ID: 0, Work: rng.Uint64N(8), Retries: rng.Uint32N(4)}
+		expectCost(t, 20*recording, func() {
+			if len(wait(t, b, waiter, next...)) == 0 {
+				t.Error("no loop was found")
+			}
+		})
+		b.Close()
+	}
+}
