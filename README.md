@@ -109,7 +109,13 @@ Only tested:
   checks each abort against the limit on the oldest job's losses.
 
 ## Speed
-On one test machine, a plain `Wait` and its `Finish` took 0.6 µs together, and breaking a loop of
-200,000 transactions took 0.1 s. If `Wait` names a new holder, and anyone waits on the waiter, it
-searches all the waits ahead of it, and may search part of them again for each victim. In the worst shape that was tried, 1,000 victims
-that all led to the same 1,000 waiters took 0.03 s, and 10,000 of each took 3.5 s.
+If `Wait` names a new holder, and anyone waits on the waiter, it searches all the waits ahead of it.
+That takes time roughly in proportion to the waits that it meets and the chains that it returns,
+however many victims there are. A chain isn't always the shortest loop through its victim.
+
+| On one test machine | Time |
+|-|-|
+| A plain `Wait` and its `Finish` | 0.6 µs |
+| Joining a queue of 2,000 writers, which is 2 million waits, while being waited on | 13 ms |
+| Breaking a loop of 200,000 transactions | 0.15 s |
+| Aborting 1,000 readers that are queued behind 1,000 writers | 0.15 s |

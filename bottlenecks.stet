@@ -30,7 +30,7 @@ pub fn find(graph: WaitGraph, chain: [Id]) -> List<Id> {
     invariant every i in place..furthest { not is_in_every_loop(graph, chain[0], chain[i]) }
     invariant every i in 0..chain.size { reached.has(chain[i]) == (i < place) }
     invariant every id: Id {
-      if reached.has(id) { graph.all_holders().has(id) }
+      if reached.has(id) { graph.everyone().has(id) }
     }
 
     invariant every a: Id, b: Id {
@@ -99,13 +99,13 @@ fn follow_detours(
     and are_places(chain, places)
   proved require place < chain.size and not reached.has(chain[place])
   proved require every id: Id {
-    if reached.has(id) { graph.all_holders().has(id) }
+    if reached.has(id) { graph.everyone().has(id) }
   }
 
   claim 0 <= result <= chain.size
   claim every i in place + 1..result { not is_in_every_loop(graph, chain[0], chain[i]) }
   claim every id: Id {
-    if reached.has(id) { graph.all_holders().has(id) }
+    if reached.has(id) { graph.everyone().has(id) }
   }
 
   claim every id: Id {
@@ -128,11 +128,11 @@ fn follow_detours(
   proof is_waited_on(graph, chain, chain[place])
   reached.add(chain[place])
   while at < reached.size {
-    decreases graph.all_holders().size + 1 - at
+    decreases graph.everyone().size + 1 - at
     invariant start <= at <= reached.size and 0 <= furthest <= chain.size
     invariant every i in place + 1..furthest { not is_in_every_loop(graph, chain[0], chain[i]) }
     invariant every id: Id {
-      if reached.has(id) { graph.all_holders().has(id) }
+      if reached.has(id) { graph.everyone().has(id) }
     }
 
     invariant every id: Id {

@@ -71,6 +71,17 @@ proof fn reached_along(
   if first < last { reached_along(graph, chain, is_reached, first, last - 1) }
 }
 
+// A path to `middle` and a path back from it make a loop, which names nobody twice if they don't.
+pub proof fn joins_up(graph: WaitGraph, out: [Id], middle: Id, back: [Id]) {
+  require is_path(graph, out), out.size == 0 or graph.waits(out[out.size - 1], middle)
+  require is_path(graph, back), back.size == 0 or graph.waits(middle, back[0])
+  require graph.waits(back.last() else middle, out.first() else middle)
+  require out.all_distinct(id => id), back.all_distinct(id => id), not out.has(middle)
+  require every id in back { id != middle and not out.has(id) }
+
+  claim is_loop(graph, out + [middle] + back) and (out + [middle] + back).all_distinct(id => id)
+}
+
 // Each member of a loop is waited on by a member.
 pub proof fn is_waited_on(graph: WaitGraph, chain: [Id], member: Id) {
   require is_loop(graph, chain), chain.has(member)
@@ -81,9 +92,9 @@ pub proof fn is_waited_on(graph: WaitGraph, chain: [Id], member: Id) {
 // A search that only follows waits, and lists nobody twice, runs out of transactions to reach.
 pub proof fn search_is_bounded(graph: WaitGraph, start: Id, reached: [Id]) {
   require reached.all_distinct(id => id)
-  require every id in reached { id == start or graph.all_holders().has(id) }
+  require every id in reached { id == start or graph.everyone().has(id) }
 
-  claim reached.size <= graph.all_holders().size + 1
+  claim reached.size <= graph.everyone().size + 1
 
-  pigeonhole(reached, id => id, graph.all_holders() + [start])
+  pigeonhole(reached, id => id, graph.everyone() + [start])
 }

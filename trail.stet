@@ -1,128 +1,158 @@
-// A breadth-first search that can be resumed, and rewound to an earlier point.
+// A breadth-first search that can be resumed, along the waits or against them.
 
-import ./loops { is_loop, is_path, search_is_bounded }
+import ./loops { search_is_bounded }
 import ./policy { Id }
 import ./waits { WaitGraph }
 
+// A step ahead goes from a waiter to its holder, and a step behind goes the other way.
+pub type Direction = ahead | behind
+
 // The transactions that have been reached, in order. Each has the position of an earlier one that
-// waits on it, apart from the first, where the search began.
-pub type Trail { parents: Map<Id, Size> = Map() }
+// leads to it, apart from the first, where the search began.
+pub type Trail { pub readonly direction: Direction, parents: Map<Id, Size> = Map() }
 
-pub fn Trail.new() -> Trail {
-  claim every id: Id { not result.has(id) }
-
-  Trail {}
-}
+pub fn Trail.new(direction: Direction) -> Trail { Trail { direction } }
 
 pub spec fn Trail.has(self, id: Id) -> Bool { @parents.has(id) }
 
-// Every step of the trail is a real wait, and leads back to `waiter`.
-pub spec fn Trail.starts_from(self, graph: WaitGraph, waiter: Id) -> Bool {
-  (@parents.size == 0 or @parents.key_at(0) == waiter) and every i in 1..@parents.size {
+pub spec fn Trail.start(self) -> Id? {
+  if @parents.size > 0 { @parents.key_at(0) } else { none }
+}
+
+spec fn is_step(graph: WaitGraph, direction: Direction, from: Id, to: Id) -> Bool {
+  if direction == :ahead { graph.waits(from, to) } else { graph.waits(to, from) }
+}
+
+// Every step of the trail is a real wait, from an earlier position.
+pub spec fn Trail.is_real(self, graph: WaitGraph) -> Bool {
+  every i in 1..@parents.size {
     @parents.value_at(i) < i
-      and graph.waits(@parents.key_at(@parents.value_at(i)), @parents.key_at(i))
+      and is_step(graph, @direction, @parents.key_at(@parents.value_at(i)), @parents.key_at(i))
   }
 }
 
-// The search has gone everywhere that the spared lead from `waiter`, and hasn't come back to it.
-pub spec fn Trail.covers(self, graph: WaitGraph, waiter: Id, is_spared: fn(Id) -> Bool) -> Bool {
-  @has(waiter) == is_spared(waiter)
-    and every a: Id {
-      if @has(a) { is_spared(a) and not graph.waits(a, waiter) }
+// The search has gone everywhere that the spared lead.
+pub spec fn Trail.covers(self, graph: WaitGraph, spared: Set<Id>) -> Bool {
+  every a: Id, b: Id {
+    if @has(a) and is_step(graph, @direction, a, b) and spared.has(b) { @has(b) }
+  }
+}
+
+// The trail is `earlier`, then `gate`, and then some of the spared that were reached through
+// `gate`.
+spec fn Trail.grew_through(self, earlier: Trail, gate: Id, spared: Set<Id>) -> Bool {
+  at = earlier.parents.size
+  at < @parents.size
+    and @parents.key_at(at) == gate
+    and every i in 0..at { @parents.key_at(i) == earlier.parents.key_at(i) }
+    and every i in at + 1..@parents.size {
+      @parents.value_at(i) >= at and spared.has(@parents.key_at(i))
     }
-    and every a: Id, b: Id {
-      if @has(a) and graph.waits(a, b) and is_spared(b) { @has(b) }
+}
+
+// Adds `id` as a step from the position `parent`, and then all of the spared that it leads to.
+pub fn Trail.grow(edit self, graph: WaitGraph, spared: Set<Id>, id: Id, parent: Size) {
+  proved require @is_real(graph) and @covers(graph, spared) and not @has(id)
+  proved require @start() is none
+    or (parent < @parents.size and is_step(graph, @direction, @parents.key_at(parent), id))
+
+  claim @direction == old @direction and @is_real(graph) and @covers(graph, spared)
+  claim @grew_through(old self, id, spared)
+  claim every other: Id {
+    if (old self).has(other) or other == id {
+      @has(other)
+    } else {
+      spared.has(other) or not @has(other)
     }
-}
-
-// All that comes after this position was reached through it.
-spec fn Trail.is_gate(self, at: Int) -> Bool {
-  at >= 0 and every i in at + 1..@parents.size { @parents.value_at(i) >= at }
-}
-
-// Looks for a loop back to `waiter` that `candidate` would complete if it joined the `spared`.
-// If there's none, the trail grows to include what `candidate` leads to, so that part is never
-// searched again.
-pub fn Trail.admit(
-  edit self,
-  graph: WaitGraph,
-  waiter: Id,
-  spared: Set<Id>,
-  candidate: Id,
-) -> List<Id>? {
-  proved require not spared.has(candidate)
-  proved require @starts_from(graph, waiter) and @covers(graph, waiter, id => spared.has(id))
-
-  claim @starts_from(graph, waiter)
-  claim if result is none {
-    @covers(graph, waiter, id => spared.has(id) or id == candidate)
   }
 
-  claim if result is some(chain) {
-    @covers(graph, waiter, id => spared.has(id))
-      and is_loop(graph, chain)
-      and chain[0] == waiter
-      and chain.all_distinct(id => id)
-      and chain.has(candidate)
-      and every id in chain { id == candidate or spared.has(id) }
-  }
-
-  start = @parents.size
-  @parents[candidate] = if candidate == waiter { 0 } else { try @find_waiter_on(graph, candidate) }
-
-  var at = start
+  var at = @parents.size
+  @parents[id] = parent
   while at < @parents.size {
-    decreases graph.all_holders().size + 1 - at
-    invariant start <= at <= @parents.size and start < @parents.size
-    invariant @starts_from(graph, waiter)
-    invariant @parents.entry_list()[..start] == (old @parents).entry_list()
-    invariant @parents.key_at(start) == candidate
-    invariant @is_gate(start)
-    invariant every id: Id {
-      if @has(id) { spared.has(id) or id == candidate }
-    }
-
-    invariant every i in 0..at { not graph.waits(@parents.key_at(i), waiter) }
-    invariant every i in 0..at {
-      every b: Id {
-        if graph.waits(@parents.key_at(i), b) and spared.has(b) { @has(b) }
+    decreases graph.everyone().size + 1 - at
+    invariant (old @parents).size <= at <= @parents.size and @direction == old @direction
+    invariant @is_real(graph) and @grew_through(old self, id, spared)
+    invariant every other: Id {
+      if (old self).has(other) or other == id {
+        @has(other)
+      } else {
+        spared.has(other) or not @has(other)
       }
     }
 
-    proof search_is_bounded(graph, waiter, @parents.keys())
-    holders = graph.holders_of(@parents.key_at(at))
-    if holders.has(waiter) {
-      chain = @path_to(at)
-      @rewind(start)
-      return chain
+    invariant every i in 0..at {
+      every b: Id {
+        if is_step(graph, @direction, @parents.key_at(i), b) and spared.has(b) { @has(b) }
+      }
     }
 
-    @extend(at, holders, spared)
+    proof search_is_bounded(graph, @parents.key_at(0), @parents.keys())
+    from = @parents.key_at(at)
+    match @direction {
+      :ahead => @extend(at, graph.holders_of(from), spared)
+      :behind => @extend(at, graph.waiters_on(from), spared)
+    }
+
     at += 1
   }
-
-  none
 }
 
-// Returns the position of a transaction on the trail that waits on `holder`.
-fn Trail.find_waiter_on(self, graph: WaitGraph, holder: Id) -> Size? {
+// If a trail's gate has no step onto the opposite trail, nor has anything that it led to, since
+// that trail would have followed the same steps back.
+pub proof fn stays_apart(
+  graph: WaitGraph,
+  spared: Set<Id>,
+  earlier: Trail,
+  grown: Trail,
+  gate: Id,
+  opposite: Trail,
+  id: Id,
+) {
+  require grown.is_real(graph), grown.grew_through(earlier, gate, spared)
+  require opposite.direction != grown.direction, opposite.covers(graph, spared)
+  require opposite.is_apart_from(graph, gate), grown.has(id), not earlier.has(id)
+  decreases grown.parents.position(id) else 0
+
+  claim opposite.is_apart_from(graph, id)
+
+  if id != gate and grown.parents.position(id) is some(at) {
+    parent = grown.parents.key_at(grown.parents.value_at(at))
+    stays_apart(graph, spared, earlier, grown, gate, opposite, parent)
+  }
+}
+
+// No step leads from the trail to `id`.
+pub spec fn Trail.is_apart_from(self, graph: WaitGraph, id: Id) -> Bool {
+  every from: Id { not (@has(from) and is_step(graph, @direction, from, id)) }
+}
+
+// Returns a position on the trail that leads to `id`. It's the earliest, so that a chain doesn't
+// wind through a whole queue when one wait would get past it.
+pub fn Trail.find_link(self, graph: WaitGraph, id: Id) -> Size? {
   claim if result is some(at) {
-    at < @parents.size and graph.waits(@parents.key_at(at), holder)
+    at < @parents.size and is_step(graph, @direction, @parents.key_at(at), id)
+  } else {
+    @is_apart_from(graph, id)
   }
 
-  claim if result is none {
-    every id: Id { not (@has(id) and graph.waits(id, holder)) }
+  match @direction {
+    :ahead => @earliest(graph.waiters_on(id))
+    :behind => @earliest(graph.holders_of(id))
   }
-
-  for waiter in graph.waiters_on(holder) {
-    if @parents.position(waiter) is some(at) { return at }
-  }
-
-  none
 }
 
-// Adds those of `holders` that are spared and new, as steps from the position `parent`.
-fn Trail.extend(edit self, parent: Size, holders: Set<Id>, spared: Set<Id>) {
+fn Trail.earliest(self, ids: Set<Id>) -> Size? {
+  claim if result is some(at) {
+    at < @parents.size and ids.has(@parents.key_at(at))
+  } else {
+    every id: Id { not (ids.has(id) and @has(id)) }
+  }
+
+  Size(try ids.filter_map(id => @parents.position(id)).min())
+}
+
+// Adds those of `ids` that are spared and new, as steps from the position `parent`.
+fn Trail.extend(edit self, parent: Size, ids: Set<Id>, spared: Set<Id>) {
   spec before = (old @parents).size
   claim before <= @parents.size
   claim every i in 0..before {
@@ -131,20 +161,20 @@ fn Trail.extend(edit self, parent: Size, holders: Set<Id>, spared: Set<Id>) {
   }
 
   claim every i in before..@parents.size {
-    holders.has(@parents.key_at(i)) and @parents.value_at(i) == parent
+    ids.has(@parents.key_at(i)) and @parents.value_at(i) == parent
   }
 
   claim every id: Id {
-    @has(id) == ((old self).has(id) or (holders.has(id) and spared.has(id)))
+    @has(id) == ((old self).has(id) or (ids.has(id) and spared.has(id)))
   }
 
-  for holder in holders {
-    if spared.has(holder) and not @parents.has(holder) { @parents[holder] = parent }
+  for id in ids {
+    if spared.has(id) and not @parents.has(id) { @parents[id] = parent }
   }
 }
 
-// Returns the chain of waits from the start of the trail to a position on it.
-fn Trail.path_to(self, end: Size) -> List<Id> {
+// Returns the steps from the start of the trail to a position on it.
+pub fn Trail.path_to(self, end: Size) -> List<Id> {
   proved require end < @parents.size
   proved require every i in 1..@parents.size { @parents.value_at(i) < i }
 
@@ -153,10 +183,6 @@ fn Trail.path_to(self, end: Size) -> List<Id> {
     and result[result.size - 1] == @parents.key_at(end)
   claim every id in result { @has(id) }
   claim result.all_distinct(id => id)
-  claim every gate in 0..=end {
-    if @is_gate(gate) { result.has(@parents.key_at(gate)) }
-  }
-
   claim every i in 1..result.size {
     @parents.position(result[i]) is some(at)
       and at > 0
@@ -168,10 +194,6 @@ fn Trail.path_to(self, end: Size) -> List<Id> {
     invariant path[0] == @parents.key_at(end) and path[path.size - 1] == @parents.key_at(at)
     invariant path.all_distinct(id => id)
     invariant every id in path { @parents.position(id) is some(p) and p >= at }
-    invariant every gate in at..=end {
-      if @is_gate(gate) { path.has(@parents.key_at(gate)) }
-    }
-
     invariant every i in 1..path.size {
       @parents.position(path[i - 1]) is some(p)
         and p > 0
@@ -183,11 +205,4 @@ fn Trail.path_to(self, end: Size) -> List<Id> {
   }
 
   path.reversed()
-}
-
-fn Trail.rewind(edit self, size: Size) {
-  proved require size <= @parents.size
-  claim @parents.entry_list() == (old @parents).entry_list()[..size]
-
-  while @parents.size > size { @parents.swap_remove(@parents.key_at(@parents.size - 1)) }
 }

@@ -8,7 +8,7 @@ import ./loops {
   search_reaches_all,
 }
 import ./policy { Id, Policy, Transaction }
-import ./trail { Trail }
+import ./spared { Spared }
 import ./waits { WaitGraph }
 
 // A transaction to abort, and the deadlock that it's part of.
@@ -177,9 +177,9 @@ fn cheapest_of_each_loop(graph: WaitGraph, policy: Policy, waiter: Id) -> List<A
 
   reached = suspects(graph, waiter)
   candidates = ranked(graph, policy, reached)
-  var aborts = List<Abort>(), spared = Set<Id>(), trail = Trail()
+  var aborts = List<Abort>(), spared = Spared(graph, waiter)
   for at, candidate in reverse candidates {
-    invariant trail.starts_from(graph, waiter) and trail.covers(graph, waiter, id => spared.has(id))
+    invariant spared.is_searched(graph) and spared.waiter == waiter
     invariant every i in 0..at { not spared.has(candidates[i].id) }
 
     invariant every i in at..candidates.size {
@@ -197,14 +197,12 @@ fn cheapest_of_each_loop(graph: WaitGraph, policy: Policy, waiter: Id) -> List<A
     // Those spared so far all outrank the candidate, which is why a victim is its chain's cheapest.
     invariant every abort in aborts { is_cheapest(graph, policy, abort) }
 
-    if trail.admit(graph, waiter, spared, candidate.id) is some(chain) {
+    if spared.admit(graph, candidate.id) is some(chain) {
       aborts.push(Abort { victim: candidate.id, chain })
-    } else {
-      spared.add(candidate.id)
     }
   }
 
-  // A loop with no victim would be all spared, so the trail would have followed it to the waiter.
+  // A loop with no victim would be all spared, so the search would have followed it to the waiter.
   prove every chain: List<Id> {
     if is_loop(graph, chain) and chain.has(waiter) {
       any abort in aborts { chain.has(abort.victim) }
@@ -214,7 +212,7 @@ fn cheapest_of_each_loop(graph: WaitGraph, policy: Policy, waiter: Id) -> List<A
     if every abort in aborts { not chain.has(abort.victim) } {
       prove every id in chain { graph.report(id) is not none }
       prove every id in chain { spared.has(id) }
-      search_reaches_all(graph, chain, waiter, id => trail.has(id))
+      search_reaches_all(graph, chain, waiter, id => spared.is_ahead(id))
       is_waited_on(graph, chain, waiter)
     }
   }
@@ -255,9 +253,9 @@ fn reachable(graph: WaitGraph, start: Id) -> Set<Id> {
 
   var reached = Set.of([start]), at = 0
   while at < reached.size {
-    decreases graph.all_holders().size + 1 - at
+    decreases graph.everyone().size + 1 - at
     invariant every id: Id {
-      if reached.has(id) { id == start or graph.all_holders().has(id) }
+      if reached.has(id) { id == start or graph.everyone().has(id) }
     }
 
     invariant every i in 0..at {

@@ -37,7 +37,7 @@ test "the cheapest of one loop is spared if the other loop's abort breaks both" 
     == [Abort { victim: 3, chain: [4, 2, 3] }]
 }
 
-test "what was searched behind one victim is searched again for the next" {
+test "two victims' loops may share the rest of their way" {
   expect aborts_for([(1, 1, [3]), (2, 2, [3]), (3, 90, [4]), (4, 50, [1, 2])])
     == [Abort { victim: 2, chain: [4, 2, 3] }, Abort { victim: 1, chain: [4, 1, 3] }]
 }
@@ -63,4 +63,10 @@ test "a cheap one that's in every loop goes, in place of a costly waiter or of s
   (work, retries) = (each(u64(20), 21), each(u32(0), 3))
   expect aborts_for([(1, 10, [4]), (2, 10, [4]), (3, 11, [1, 2]), (4, work, [3])], retries)
     == [Abort { victim: 3, chain: [4, 3, 1] }]
+}
+
+// 2, 3 and 4 are queued behind 1, and each lists the nearest first.
+test "a chain doesn't wind through a queue" {
+  expect aborts_for([(1, 9, [5]), (2, 8, [1]), (3, 7, [2, 1]), (4, 1, [3, 2, 1]), (5, 50, [4])])
+    == [Abort { victim: 4, chain: [5, 4, 1] }]
 }

@@ -43,13 +43,13 @@ pub fn WaitGraph.report(self, id: Id) -> Transaction? {
   @reports.get(id)
 }
 
-// Has everyone that's waited on, and so all that a search could reach.
-pub spec fn WaitGraph.all_holders(self) -> [Id] {
+// Has everyone that waits or is waited on, and so all that a search could reach.
+pub spec fn WaitGraph.everyone(self) -> [Id] {
   claim every a: Id, b: Id {
-    if @waits(a, b) { result.has(b) }
+    if @waits(a, b) { result.has(a) and result.has(b) }
   }
 
-  @waiters.firsts()
+  @holders.firsts() + @waiters.firsts()
 }
 
 pub fn WaitGraph.is_empty(self) -> Bool {
