@@ -7,3 +7,14 @@ cd hosts/go
 go vet ./...
 go test -race -count=1 -timeout 120s ./...
 go run ./cmd/bank | grep "^30 jobs committed"
+
+# A service that vendors its dependencies only gets the files that Go knows the package needs.
+package=$PWD
+service=$(mktemp -d)
+trap 'rm -rf "$service"' EXIT
+cp cmd/bank/main.go cmd/bank/locks.go "$service"
+cd "$service"
+go mod init service
+go mod edit -require deadlock@v0.0.0 -replace deadlock="$package"
+go mod vendor
+go run . | grep "^30 jobs committed"
