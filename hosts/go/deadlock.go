@@ -18,7 +18,7 @@ typedef struct {
 import "C"
 
 import (
-	_ "embed"
+	"embed"
 	"errors"
 	"fmt"
 	"runtime"
@@ -28,10 +28,11 @@ import (
 	"unsafe"
 )
 
-// Go's build cache doesn't look at an archive in LDFLAGS. This makes it notice a new one.
+// Go doesn't know that cgo reads lib/. This makes its build cache notice a new library, and makes
+// `go mod vendor` copy it.
 //
-//go:embed lib/libdeadlock.a
-var _ string
+//go:embed lib/*.a lib/*.c lib/*.h
+var _ embed.FS
 
 // ID identifies a transaction. It may be used again after [Breaker.Finish].
 type ID uint64
