@@ -1,10 +1,17 @@
 # Notes
 
 ## Open questions about the spec
+- **Must a group of victims be the cheapest possible group?** The library takes the cheapest of each
+  loop, or one transaction that's in all of them. That can cost far more than the best group. If a job
+  with 10,000 units of work waits on two writers with 11, which both wait on 1,000 readers with 10, which
+  wait on the job, then the job goes, though the two writers would do. The alternative is a minimum cut,
+  which would take repeated searches under the service's mutex, and a rule for pricing protected jobs.
 - **How is a retry recognized as the same job?** The spec gives only work and retries, and those
   can't stop two jobs from aborting each other in turn forever, since each loss puts the loser ahead.
   So a transaction also has a `job` number, which stays the same on a retry and is lower for older
   jobs. A service that keeps its ids across retries, and hands them out in order, can leave it 0.
+  One that leaves it 0 but retries under new ids gets no warning, and a job can then keep losing to
+  other protected jobs. The alternative is to make `job` required, and refuse 0.
 - **Does a transaction wait for all of its holders, or for any one?** For all, as it does for a lock.
   A wait for any one of several, as on a pool of connections, mustn't be reported.
 - **Can a transaction wait on itself?** That's refused, and nothing changes. It's most likely a lock
@@ -26,6 +33,7 @@
 
 ## Other rules
 - Ids are the service's own. Any 64-bit number will do, including 0, and none has to be registered.
+- If a victim is in several loops, its chain may be any of them that has no other victim.
 - Naming a holder twice is the same as naming it once.
 - A transaction whose holders have all finished, or that named none, still counts against `IsIdle`
   until it stops waiting or finishes.

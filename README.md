@@ -56,6 +56,8 @@ wait(deadlock.Transaction{ID: 2, Job: 2, Work: 90}, 1) // This closes the loop.
 - Make each call under the mutex that guards your locks. Any goroutine may call, but the library
   believes reports in the order that they arrive, and a stale one could get the wrong job aborted.
 - `Finish` also ends the waits *on* a transaction, so those behind it needn't report again.
+  `StopWaiting` doesn't. If a transaction gives up its place in a queue, or releases a lock early, report
+  again for those behind it before you let go of the mutex.
 - Roll back every victim, which may be the waiter itself. Until you call `Finish` for a victim, its
   own `Wait` returns `ErrAlreadyAborted`.
 - Grant each lock in the order that it was asked for, as the demo does, or newcomers can starve a job
@@ -100,7 +102,8 @@ stop at the Stet source, so they don't cover the generated library or cgo. They 
 but not how soon. The rules about whole runs are in [proved.stet](proved.stet).
 
 Only tested:
-- How fast calls are, and that the memory of ended waits is used again.
+- How fast calls are, compared with recording their waits, and that the memory of ended waits is used
+  again.
 - The Go wrapper, including calls from many goroutines at once. If memory runs out, it returns
   `ErrLost` from then on. Both in Stet and through Go, long runs at several values of `patience` are
   compared with a model that lists all the loops.
