@@ -22,6 +22,8 @@ pub fn find(graph: WaitGraph, chain: [Id]) -> List<Id> {
   var found = List<Id>(), reached = Set<Id>(), furthest = 0
   for place, member in chain {
     invariant 0 <= furthest <= chain.size
+
+    // Of the members so far, just those that are in every loop have been found.
     invariant every id in found { is_in_every_loop(graph, chain[0], id) }
     invariant every i in 0..place {
       if is_in_every_loop(graph, chain[0], chain[i]) { found.has(chain[i]) }
@@ -29,9 +31,6 @@ pub fn find(graph: WaitGraph, chain: [Id]) -> List<Id> {
 
     invariant every i in place..furthest { not is_in_every_loop(graph, chain[0], chain[i]) }
     invariant every i in 0..chain.size { reached.has(chain[i]) == (i < place) }
-    invariant every id: Id {
-      if reached.has(id) { graph.everyone().has(id) }
-    }
 
     invariant every a: Id, b: Id {
       if reached.has(a) and graph.waits(a, b) { is_within(places, reached, furthest, b) }
@@ -45,7 +44,6 @@ pub fn find(graph: WaitGraph, chain: [Id]) -> List<Id> {
     furthest = max(furthest, follow_detours(graph, chain, places, place, edit reached))
   }
 
-  proof is_in_this_loop(graph, chain[0], Route { ids: chain })
   found
 }
 

@@ -125,16 +125,6 @@ pub fn choose(graph: WaitGraph, policy: Policy, waiter: Id) -> List<Abort> {
     same_victims(graph, policy, waiter, usual, aborts)
   }
 
-  prove every chain: List<Id> {
-    if is_loop(graph, chain) and chain.has(waiter) {
-      every id: Id {
-        if is_in_every_loop(graph, waiter, id) { chain.has(id) }
-      }
-    }
-  } by {
-    is_in_this_loop(graph, waiter, Route { ids: chain })
-  }
-
   if aborts.size <= 1 { return aborts }
 
   // One that's in every loop can go in place of all their victims.

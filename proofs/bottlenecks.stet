@@ -70,7 +70,6 @@ proof fn only_way_out(graph: WaitGraph, waiter: Id, reached: Set<Id>, exit: Id) 
   } by {
     if not route.ids.has(exit) {
       search_reaches_all(graph, route.ids, waiter, id => reached.has(id))
-      is_waited_on(graph, route.ids, waiter)
     }
   }
 }
