@@ -75,9 +75,9 @@ oldest job loses at most `patience` times, and each job becomes the oldest in tu
 job can lose more often than that, to older ones.
 
 If one wait closes several loops, they're all broken, and nobody is named whose loop another abort
-already breaks. If that takes several victims, the cheapest transaction that's in *every* one of the
-loops goes alone instead, unless it's protected or has done more work than they have together. It may
-be the waiter. So the aborts never lose more work than any one unprotected abort that would have done.
+already breaks. If that takes several victims, the cheapest unprotected transaction that's in *all* of
+the loops goes alone instead, unless it has done more work than they have together. It may be the
+waiter. So the aborts never lose more work than any one unprotected abort that would have done.
 Some other *group* of victims could still be cheaper, and that isn't looked for.
 
 ## What's proved, and what's tested

@@ -3,10 +3,7 @@
 part proofs/victims
 
 import ./bottlenecks
-import ./loops {
-  Route, is_in_every_loop, is_in_this_loop, is_loop, is_waited_on, search_is_bounded,
-  search_reaches_all,
-}
+import ./loops { is_in_every_loop, is_loop, is_waited_on, search_is_bounded, search_reaches_all }
 import ./policy { Id, Policy, Transaction }
 import ./spared { Spared }
 import ./waits { WaitGraph }
