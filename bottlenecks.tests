@@ -3,9 +3,12 @@ import ./policy { Transaction }
 // Returns what's found in the loop 0 -> 1 -> 2 -> 3 -> 4 -> 0, with some other waits added.
 fn found_with(others: [(Id, Id)]) -> List<Id> {
   var graph = WaitGraph()
-  for id in u64(0)..5 { graph.set_waits(Transaction { id, work: 0 }, [(id + 1) % 5]) }
+  for id in u64(0)..5 {
+    graph.set_waits(Transaction { id, job: 1, work: 0 }, [(id + 1) % 5])
+  }
+
   for (id, holder) in others {
-    graph.set_waits(Transaction { id, work: 0 }, graph.holders_of(id).keys() + [holder])
+    graph.set_waits(Transaction { id, job: 1, work: 0 }, graph.holders_of(id).keys() + [holder])
   }
 
   find(graph, [0, 1, 2, 3, 4])

@@ -1,4 +1,4 @@
-fn working(id: Id, work: u64) -> Transaction { Transaction { id, work } }
+fn working(id: Id, work: u64) -> Transaction { Transaction { id, job: 1, work } }
 
 // Returns a breaker in which 1 and 2 have deadlocked, and 1 has been named.
 fn after_deadlock() -> Breaker {

@@ -1,3 +1,8 @@
+// These all have the same job, so a tie between two of them comes down to their ids.
+fn working(id: Id, work: u64, retries: u32 = 0) -> Transaction {
+  Transaction { id, job: 1, work, retries }
+}
+
 // Returns the id of the one that's aborted.
 fn loser(a: Transaction, b: Transaction, patience: u32 = 3) -> Id {
   policy = Policy { patience }
@@ -6,18 +11,18 @@ fn loser(a: Transaction, b: Transaction, patience: u32 = 3) -> Id {
 }
 
 test "the one with less work goes, even if it's older and has been retried" {
-  expect loser(Transaction { id: 1, work: 5, retries: 2 }, Transaction { id: 2, work: 6 }) == 1
+  expect loser(working(1, 5, retries: 2), working(2, 6)) == 1
 }
 
 test "equal work is settled by fewer retries, then the younger job, then the higher id" {
-  expect loser(Transaction { id: 1, work: 5 }, Transaction { id: 2, work: 5, retries: 1 }) == 1
+  expect loser(working(1, 5), working(2, 5, retries: 1)) == 1
   expect loser(Transaction { id: 1, job: 9, work: 5 }, Transaction { id: 2, job: 8, work: 5 }) == 1
-  expect loser(Transaction { id: 1, work: 5 }, Transaction { id: 2, work: 5 }) == 2
+  expect loser(working(1, 5), working(2, 5)) == 2
 }
 
 test "a protected job outlasts any amount of work" {
   unlucky = Transaction { id: 9, job: 9, work: 0, retries: 3 }
-  expect loser(unlucky, Transaction { id: 0, work: u64.max_value(), retries: 2 }) == 0
+  expect loser(unlucky, working(0, u64.max_value(), retries: 2)) == 0
 }
 
 test "of two protected jobs the younger goes, whatever their work and retries" {
@@ -27,5 +32,5 @@ test "of two protected jobs the younger goes, whatever their work and retries" {
 }
 
 test "with no patience, the younger job always goes" {
-  expect loser(Transaction { id: 1, work: 0 }, Transaction { id: 2, work: 100 }, patience: 0) == 2
+  expect loser(working(1, 0), working(2, 100), patience: 0) == 2
 }

@@ -3,11 +3,11 @@
 fn aborts_for(rows: [(Id, u64, List<Id>)], retries: u32 = 0) -> List<Abort> {
   var graph = WaitGraph()
   for (id, work, holders) in rows[..rows.size - 1] {
-    graph.set_waits(Transaction { id, work }, holders)
+    graph.set_waits(Transaction { id, job: 1, work }, holders)
   }
 
   (id, work, holders) = rows[rows.size - 1]
-  graph.set_waits(Transaction { id, work, retries }, holders)
+  graph.set_waits(Transaction { id, job: 1, work, retries }, holders)
   choose(graph, Policy { patience: 3 }, id)
 }
 

@@ -6,7 +6,7 @@ test "a graph agrees with a list of pairs, and keeps nothing once it's emptied" 
   for step in steps {
     match step {
       :wait(waiter, holders) => {
-        graph.set_waits(Transaction { id: waiter, work: 0 }, holders.map(id => Id(id)))
+        graph.set_waits(Transaction { id: waiter, job: 1, work: 0 }, holders.map(id => Id(id)))
         pairs.retain(pair => pair.0 != waiter)
         for holder in holders { pairs.push((waiter, holder)) }
       }
@@ -34,8 +34,8 @@ test "a graph agrees with a list of pairs, and keeps nothing once it's emptied" 
 
 test "a new wait replaces what was reported with the last one" {
   var graph = WaitGraph()
-  graph.set_waits(Transaction { id: 1, work: 5 }, [2])
-  graph.set_waits(Transaction { id: 1, work: 8 }, [3])
-  expect graph.report(1) == Transaction { id: 1, work: 8 }
+  graph.set_waits(Transaction { id: 1, job: 1, work: 5 }, [2])
+  graph.set_waits(Transaction { id: 1, job: 1, work: 8 }, [3])
+  expect graph.report(1) == Transaction { id: 1, job: 1, work: 8 }
   expect graph.report(3) is none
 }

@@ -152,7 +152,7 @@ test "a long, crowded run gives the model's answers" {
       continue
     }
 
-    (job, work) = (u64(rng.below(4)), u64(rng.below(6)))
+    (job, work) = (u64(1 + rng.below(4)), u64(rng.below(6)))
     retries = retry_counts[rng.below(retry_counts.size)]
     holders = List.filled_by(rng.below(5), _ => Id(rng.below(8))).filter(holder => holder != id)
     aborts = check_wait(edit breaker, edit model, Transaction { id, job, work, retries }, holders)

@@ -42,7 +42,7 @@ func idsFrom(first ID, count int) []ID {
 // reportQueue has each writer wait on all that are ahead of it, as README.md asks.
 func reportQueue(t *testing.T, b *Breaker, writers []ID) {
 	for i := 1; i < len(writers); i++ {
-		expectAborts(t, wait(t, b, Transaction{ID: writers[i], Work: 9}, writers[:i]...), "[]")
+		expectAborts(t, wait(t, b, Transaction{ID: writers[i], Job: 1, Work: 9}, writers[:i]...), "[]")
 	}
 }
 
@@ -64,7 +64,7 @@ func TestReportsThatAddNoWaitAreCheap(t *testing.T) {
 			for range 1 + rng.IntN(6) {
 				holders[id] = append(holders[id], ID(max(0, id-1-rng.IntN(9))))
 			}
-			wait(t, b, Transaction{ID: ID(id)}, holders[id]...)
+			wait(t, b, Transaction{ID: ID(id), Job: 1}, holders[id]...)
 		}
 	})
 
@@ -78,7 +78,7 @@ func TestReportsThatAddNoWaitAreCheap(t *testing.T) {
 				kept = append(kept, holders[id][rng.IntN(len(holders[id]))])
 			}
 			holders[id] = kept
-			waiter := Transaction{ID: ID(id), Work: rng.Uint64N(3), Retries: rng.Uint32N(5)}
+			waiter := Transaction{ID: ID(id), Job: 1, Work: rng.Uint64N(3), Retries: rng.Uint32N(5)}
 			expectAborts(t, wait(t, b, waiter, kept...), "[]")
 		}
 	})
@@ -90,15 +90,15 @@ func TestManyVictimsBehindOneQueueAreCheap(t *testing.T) {
 	const holder, closer = 1, 0
 	b, writers, readers := newBreaker(t), idsFrom(holder, 1000), idsFrom(5000, 2000)
 	recording := cpuTime(t, func() {
-		wait(t, b, Transaction{ID: 9000, Work: 9}, closer)
-		wait(t, b, Transaction{ID: holder, Work: 9}, 9000)
+		wait(t, b, Transaction{ID: 9000, Job: 1, Work: 9}, closer)
+		wait(t, b, Transaction{ID: holder, Job: 1, Work: 9}, 9000)
 		reportQueue(t, b, writers)
 		for _, id := range readers {
-			wait(t, b, Transaction{ID: id}, writers...)
+			wait(t, b, Transaction{ID: id, Job: 1}, writers...)
 		}
 	})
 	expectCost(t, 5*recording, func() {
-		if aborts := wait(t, b, Transaction{ID: closer, Work: 9}, readers...); len(aborts) != len(readers) {
+		if aborts := wait(t, b, Transaction{ID: closer, Job: 1, Work: 9}, readers...); len(aborts) != len(readers) {
 			t.Errorf("got %d aborts, want %d", len(aborts), len(readers))
 		}
 	})
@@ -125,7 +125,7 @@ func TestBreakingLoopsCostsAboutAsMuchAsRecordingThem(t *testing.T) {
 				next, first = layer, first+ID(len(layer))
 			}
 		})
-		waiter := Transaction{ID: 0, Work: rng.Uint64N(8), Retries: rng.Uint32N(4)}
+		waiter := Transaction{ID: 0, Job: 1, Work: rng.Uint64N(8), Retries: rng.Uint32N(4)}
 		expectCost(t, 20*recording, func() {
 			if len(wait(t, b, waiter, next...)) == 0 {
 				t.Error("no loop was found")

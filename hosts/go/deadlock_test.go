@@ -46,8 +46,8 @@ func expectIdle(t *testing.T, b *Breaker, want bool) {
 // In each case the field that's named is what saves transaction 2, which would lose a tie.
 func TestEveryFieldArrives(t *testing.T) {
 	for name, pair := range map[string][2]Transaction{
-		"work":    {{ID: 1, Work: math.MaxUint64 - 1}, {ID: 2, Work: math.MaxUint64}},
-		"retries": {{ID: 1, Work: 9}, {ID: 2, Retries: 3}},
+		"work":    {{ID: 1, Job: 1, Work: math.MaxUint64 - 1}, {ID: 2, Job: 1, Work: math.MaxUint64}},
+		"retries": {{ID: 1, Job: 1, Work: 9}, {ID: 2, Job: 1, Retries: 3}},
 		"job":     {{ID: 1, Job: 1 << 40}, {ID: 2, Job: 1}},
 	} {
 		t.Run(name, func(t *testing.T) {
@@ -60,19 +60,19 @@ func TestEveryFieldArrives(t *testing.T) {
 
 func TestSeveralLoops(t *testing.T) {
 	b := newBreaker(t)
-	wait(t, b, Transaction{ID: 0, Work: 1}, 3)
-	wait(t, b, Transaction{ID: math.MaxUint64, Work: 2}, 3)
-	expectAborts(t, wait(t, b, Transaction{ID: 3, Work: 50}, 0, math.MaxUint64),
+	wait(t, b, Transaction{ID: 0, Job: 1, Work: 1}, 3)
+	wait(t, b, Transaction{ID: math.MaxUint64, Job: 1, Work: 2}, 3)
+	expectAborts(t, wait(t, b, Transaction{ID: 3, Job: 1, Work: 50}, 0, math.MaxUint64),
 		"[abort 18446744073709551615 to break 3 -> 18446744073709551615 -> 3 abort 0 to break 3 -> 0 -> 3]")
 }
 
 func TestWaitsEnd(t *testing.T) {
 	b := newBreaker(t)
-	wait(t, b, Transaction{ID: 1}, 2)
+	wait(t, b, Transaction{ID: 1, Job: 1}, 2)
 	must(t, b.StopWaiting(1))
-	expectAborts(t, wait(t, b, Transaction{ID: 2}, 1), "[]")
-	expectAborts(t, wait(t, b, Transaction{ID: 2}), "[]")
-	expectAborts(t, wait(t, b, Transaction{ID: 1}, 2), "[]")
+	expectAborts(t, wait(t, b, Transaction{ID: 2, Job: 1}, 1), "[]")
+	expectAborts(t, wait(t, b, Transaction{ID: 2, Job: 1}), "[]")
+	expectAborts(t, wait(t, b, Transaction{ID: 1, Job: 1}, 2), "[]")
 	expectIdle(t, b, false)
 	must(t, b.Finish(1))
 	must(t, b.Finish(2))
@@ -81,12 +81,12 @@ func TestWaitsEnd(t *testing.T) {
 
 func TestErrors(t *testing.T) {
 	b := newBreaker(t)
-	wait(t, b, Transaction{ID: 1}, 2)
-	wait(t, b, Transaction{ID: 2}, 1)
-	if _, err := b.Wait(Transaction{ID: 2}, 1); !errors.Is(err, ErrAlreadyAborted) {
+	wait(t, b, Transaction{ID: 1, Job: 1}, 2)
+	wait(t, b, Transaction{ID: 2, Job: 1}, 1)
+	if _, err := b.Wait(Transaction{ID: 2, Job: 1}, 1); !errors.Is(err, ErrAlreadyAborted) {
 		t.Errorf("a victim's wait: %v", err)
 	}
-	if _, err := b.Wait(Transaction{ID: 1}, 1); !errors.Is(err, ErrWaitsOnItself) {
+	if _, err := b.Wait(Transaction{ID: 1, Job: 1}, 1); !errors.Is(err, ErrWaitsOnItself) {
 		t.Errorf("a wait on oneself: %v", err)
 	}
 	b.Close()
@@ -100,7 +100,7 @@ func TestRunningOutOfMemoryIsAnError(t *testing.T) {
 	b.state.heap.limit = 1 << 20
 	var err error
 	for id := ID(1); err == nil && id < 1_000_000; id++ {
-		_, err = b.Wait(Transaction{ID: id}, 0)
+		_, err = b.Wait(Transaction{ID: id, Job: 1}, 0)
 	}
 	if !errors.Is(err, ErrLost) || !errors.Is(b.Finish(1), ErrLost) {
 		t.Fatalf("got %v, and then %v", err, b.Finish(1))
@@ -118,7 +118,7 @@ func TestConcurrentWaits(t *testing.T) {
 			group.Add(1)
 			go func() {
 				defer group.Done()
-				aborts, err := b.Wait(Transaction{ID: id, Work: uint64(id)}, (id+1)%size)
+				aborts, err := b.Wait(Transaction{ID: id, Job: 1, Work: uint64(id)}, (id+1)%size)
 				if err != nil || len(aborts) > 0 && (aborts[0].Victim != 0 || len(aborts[0].Chain) != size) {
 					t.Errorf("got %v, %v", aborts, err)
 				}

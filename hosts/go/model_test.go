@@ -154,6 +154,7 @@ func pick[T any](rng *rand.Rand, choices ...T) T { return choices[rng.IntN(len(c
 // sign on their way through cgo.
 func TestCrowdedRunGivesTheModelsAnswers(t *testing.T) {
 	ids := []ID{0, 1, 2, 1 << 32, 1<<32 + 1, 1 << 63, math.MaxUint64}
+	jobs := []uint64{1, 2, 3, 4, 1 << 32, 1 << 63, math.MaxUint64 - 1, math.MaxUint64}
 	amounts := []uint64{0, 1, 2, 3, 1 << 32, 1 << 63, math.MaxUint64 - 1, math.MaxUint64}
 	for _, patience := range []uint32{0, 1, 2, 7, 1 << 16, math.MaxUint32} {
 		t.Run(fmt.Sprint("patience ", patience), func(t *testing.T) {
@@ -178,7 +179,7 @@ func TestCrowdedRunGivesTheModelsAnswers(t *testing.T) {
 				default:
 					waiter := deadlock.Transaction{
 						ID:   id,
-						Job:  pick(rng, amounts...),
+						Job:  pick(rng, jobs...),
 						Work: pick(rng, amounts...),
 						// These wrap around at the two ends, to the other extreme.
 						Retries: pick(rng, 0, 0, 0, patience-2, patience-1, patience, patience+1),
@@ -228,7 +229,7 @@ func TestBraidedLoopsGiveTheModelsAnswers(t *testing.T) {
 			for range 1 + rng.IntN(3) {
 				holders = append(holders, ID(min(id+1+rng.IntN(3), size)%size))
 			}
-			waiter := deadlock.Transaction{ID: ID(id), Job: rng.Uint64N(3), Work: rng.Uint64N(8), Retries: rng.Uint32N(4)}
+			waiter := deadlock.Transaction{ID: ID(id), Job: 1 + rng.Uint64N(3), Work: rng.Uint64N(8), Retries: rng.Uint32N(4)}
 			seen[checkWait(t, b, m, waiter, holders)]++
 		}
 		b.Close()

@@ -32,9 +32,9 @@ func TestLongLoop(t *testing.T) {
 		t.Run(name, func(t *testing.T) {
 			b := newBreaker(t)
 			for id := ID(1); id <= crowd; id++ {
-				wait(t, b, Transaction{ID: id, Work: work(id)}, id-1)
+				wait(t, b, Transaction{ID: id, Job: 1, Work: work(id)}, id-1)
 			}
-			abort := closeLoops(t, b, 1, Transaction{ID: 0, Work: crowd}, crowd)[0]
+			abort := closeLoops(t, b, 1, Transaction{ID: 0, Job: 1, Work: crowd}, crowd)[0]
 			if len(abort.Chain) != crowd+1 || work(abort.Victim) > 1 {
 				t.Fatalf("aborted %d, with a chain of %d", abort.Victim, len(abort.Chain))
 			}
@@ -46,10 +46,10 @@ func TestManyLoopsAtOnce(t *testing.T) {
 	b := newBreaker(t)
 	var readers []ID
 	for id := ID(1); id <= crowd; id++ {
-		wait(t, b, Transaction{ID: id, Work: 1}, 0)
+		wait(t, b, Transaction{ID: id, Job: 1, Work: 1}, 0)
 		readers = append(readers, id)
 	}
-	closeLoops(t, b, crowd, Transaction{ID: 0, Retries: 3}, readers...)
+	closeLoops(t, b, crowd, Transaction{ID: 0, Job: 1, Retries: 3}, readers...)
 }
 
 // Each waits on all that came before it, so there are too many loops to list.
@@ -57,17 +57,17 @@ func TestDenseQueue(t *testing.T) {
 	b := newBreaker(t)
 	ahead := []ID{0}
 	for id := ID(1); id <= 1000; id++ {
-		wait(t, b, Transaction{ID: id, Work: 1}, ahead...)
+		wait(t, b, Transaction{ID: id, Job: 1, Work: 1}, ahead...)
 		ahead = append(ahead, id)
 	}
-	closeLoops(t, b, 1000, Transaction{ID: 0, Retries: 3}, ahead[1:]...)
+	closeLoops(t, b, 1000, Transaction{ID: 0, Job: 1, Retries: 3}, ahead[1:]...)
 }
 
 func TestEndedWaitsFreeTheirMemory(t *testing.T) {
 	b := newBreaker(t)
 	deadlock := func(id ID) {
-		wait(t, b, Transaction{ID: id}, id+1)
-		wait(t, b, Transaction{ID: id + 1}, id)
+		wait(t, b, Transaction{ID: id, Job: 1}, id+1)
+		wait(t, b, Transaction{ID: id + 1, Job: 1}, id)
 		must(t, b.Finish(id))
 		must(t, b.Finish(id+1))
 	}
@@ -86,7 +86,7 @@ func TestEndedWaitsFreeTheirMemory(t *testing.T) {
 func BenchmarkWaitAndFinish(t *testing.B) {
 	b := newBreaker(t)
 	for id := range ID(t.N) {
-		wait(t, b, Transaction{ID: id + 1}, id)
+		wait(t, b, Transaction{ID: id + 1, Job: 1}, id)
 		must(t, b.Finish(id+1))
 	}
 }

@@ -36,7 +36,7 @@ func newBreaker(t *testing.T, patience uint32) *deadlock.Breaker {
 // ask returns once the request has joined its queue. The channel gets what acquire returns.
 func (test *lockTest) ask(id deadlock.ID, work uint64, account int, want mode) chan error {
 	answer := make(chan error, 1)
-	go func() { answer <- test.table.acquire(deadlock.Transaction{ID: id, Work: work}, account, want) }()
+	go func() { answer <- test.table.acquire(deadlock.Transaction{ID: id, Job: 1, Work: work}, account, want) }()
 	for isQueued := false; !isQueued; time.Sleep(time.Millisecond) {
 		test.table.mu.Lock()
 		isQueued = slices.Contains(test.table.queues[account], request{id, want})

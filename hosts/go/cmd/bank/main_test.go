@@ -30,7 +30,7 @@ func TestEveryJobCommits(t *testing.T) {
 	if aborts == 0 {
 		t.Error("the workload never deadlocked")
 	}
-	if err := b.audit(&deadlock.Transaction{}, []int{0, 1, 2, 3, 4}); err != nil {
+	if err := b.audit(&deadlock.Transaction{Job: 1}, []int{0, 1, 2, 3, 4}); err != nil {
 		t.Error(err)
 	}
 	if idle, err := breaker.IsIdle(); !idle || err != nil {
