@@ -41,6 +41,11 @@ pub type Breaker {
     if @aborted.has(id) { @graph.report(id) is none }
   }
 
+  // Whoever is on record has a job. One that was left out would count as the oldest of all.
+  claim every id: Id {
+    if @graph.report(id) is some(report) { report.job != 0 }
+  }
+
 pub spec fn Breaker.patience(self) -> u32 { @policy.patience }
 
 // What was reported with a transaction's last wait, until it stops waiting or is aborted.

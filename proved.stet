@@ -103,7 +103,8 @@ spec fn is_oldest(breaker: Breaker, attempt: Transaction) -> Bool {
 }
 
 // Follows a job from when it becomes the oldest, and returns how often it has lost in all. It never
-// loses again once that's `patience` times, however many others come and go.
+// loses again once that's `patience` times, however many others come and go, and even if they or it
+// have left out their job.
 pub fn losses_of_oldest(edit breaker: Breaker, first: Transaction, events: [Event]) -> u32 {
   proved require is_oldest(breaker, first)
   claim result <= max(first.retries, (old breaker).patience())
@@ -122,7 +123,7 @@ pub fn losses_of_oldest(edit breaker: Breaker, first: Transaction, events: [Even
         attempt.id = id
         continue
       }
-      :other(:wait(other, _)) if other.id == attempt.id or other.job <= attempt.job => continue
+      :other(:wait(other, _)) if other.id == attempt.id or 0 < other.job <= attempt.job => continue
       :other(other) => other
     }
 
