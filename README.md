@@ -58,12 +58,22 @@ wait(deadlock.Transaction{ID: 2, Job: 2, Work: 90}, 1) // This closes the loop.
 - `Finish` also ends the waits *on* a transaction, so those behind it needn't report again.
   `StopWaiting` doesn't. If a transaction gives up its place in a queue, or releases a lock early, report
   again for those behind it before you let go of the mutex.
-- Roll back every victim, which may be the waiter itself. Until you call `Finish` for a victim, its
-  own `Wait` returns `ErrAlreadyAborted`.
+- Roll back every victim, which may be the waiter itself, and then call `Finish` for it.
 - Grant each lock in the order that it was asked for, as the demo does, or newcomers can starve a job
   that's never aborted. A waiter's holders then include the conflicting requests queued ahead of it.
-- On a retry, add one to `Retries` and **keep `Job` the same**. The ID of the first attempt will do,
-  if your IDs rise.
+- Give every transaction a `Job` other than 0, and a lower one to a job that began earlier. The ID of
+  its first attempt will do, if your IDs rise and start above 0.
+- On a retry, add one to `Retries` and **keep `Job` the same**. The library can't tell if a retry is
+  given a different `Job`, and the promise that no job loses forever then doesn't hold.
+
+`Wait` refuses a wait with the first of these that applies. A refusal names no victim and changes
+nothing, so the transaction's earlier wait stays in force, with the work that was reported then.
+
+| Error | When the waiter |
+|-|-|
+| `ErrAlreadyAborted` | is a victim, and you haven't called `Finish` for it |
+| `ErrWaitsOnItself` | is among its own holders |
+| `ErrNoJob` | has a `Job` of 0, even if it names no holders |
 
 ## Who is aborted
 The one in the loop with the least work. A tie goes against the one with fewer retries, then the
@@ -91,7 +101,10 @@ Proved of the Stet code, for any sequence of calls:
 - The aborts lose no more work than aborting any one unprotected transaction that's in all the loops.
 - A protected job only loses to older protected jobs.
 - While a job's `Job` is lower than all the others, it never loses again once it has lost `patience`
-  times, provided that its `Retries` counts its losses. This covers any run, with any newcomers.
+  times, provided that its `Retries` counts its losses and its retries keep its `Job`. This covers any
+  run, with any younger newcomers, and any that leave `Job` out.
+- No wait is ever on record without a `Job`.
+- A wait is refused exactly when the table of errors says so, and with the first that applies.
 - Each call starts and ends just the waits that it should, and a refused one changes nothing.
 - `Finish` leaves no record of the transaction, and `IsIdle` is true exactly when there's no record
   of anyone. So it's true once all that called `Wait` have finished.

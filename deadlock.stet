@@ -17,8 +17,8 @@ pub type Id = policy.Id
 pub type Transaction = policy.Transaction
 pub type Abort = victims.Abort
 
-// Why a wait wasn't recorded.
-pub type Refusal = already_aborted | waits_on_itself
+// Why a wait wasn't recorded. If several apply, it's the first of them.
+pub type Refusal = already_aborted | waits_on_itself | no_job
 
 // Keeps track of the waits among one service's transactions.
 pub type Breaker {
@@ -78,9 +78,11 @@ export fn Breaker.wait(edit self, waiter: Transaction, holders: [Id]) -> List<Ab
   // All that has been reported, including this wait, before anyone is aborted.
   spec reported = with_wait(old @graph, waiter, holders)
 
-  claim fails == ((old @aborted).has(waiter.id) or holders.has(waiter.id))
+  claim fails == ((old @aborted).has(waiter.id) or holders.has(waiter.id) or waiter.job == 0)
   claim if (old @aborted).has(waiter.id) { fails :already_aborted }
   claim if fails :already_aborted { (old @aborted).has(waiter.id) }
+  claim if fails :waits_on_itself { holders.has(waiter.id) }
+  claim if fails :no_job { not holders.has(waiter.id) }
   claim if fails { identical(self, old self) }
   claim @policy == old @policy
 
@@ -132,6 +134,7 @@ export fn Breaker.wait(edit self, waiter: Transaction, holders: [Id]) -> List<Ab
 
   if @aborted.has(waiter.id) { fail :already_aborted }
   if holders.has(waiter.id) { fail :waits_on_itself }
+  if waiter.job == 0 { fail :no_job }
 
   // There was no loop before this call, so any loop now goes through a new wait of the waiter's. A
   // queue reports again each time that it moves up, and that mustn't cost a search.

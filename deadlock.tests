@@ -50,6 +50,14 @@ test "a wait on oneself is refused, and the earlier wait stands" {
   expect breaker.wait(working(2, 9), [1]).size == 1
 }
 
+test "a wait with no job is refused, whatever the patience, its retries and its holders" {
+  var breaker = Breaker(each(u32(0), 3, u32.max_value()))
+  waiter = Transaction { id: 1, job: 0, work: 5, retries: each(u32(0), 3, u32.max_value()) }
+  holders: List<Id> = if each(true, false) { [2] } else { [] }
+  expect breaker.wait(waiter, holders) fails :no_job
+  expect breaker.is_idle()
+}
+
 test "nothing is kept once everyone has finished" {
   var breaker = after_deadlock()
   breaker.finish(2)

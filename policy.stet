@@ -6,9 +6,10 @@ pub type Id = u64
 pub data Transaction {
   id: Id,
 
-  // Stays the same when the job is retried, and is lower for a job that began earlier. The id of
-  // its first attempt will do.
-  job: u64 = 0,
+  // Stays the same when the job is retried, and is lower for a job that began earlier. A wait with
+  // 0 is refused, since that's what a host sends if it forgets. The id of the job's first attempt
+  // will do, if ids rise and start above 0.
+  job: u64,
 
   // What an abort would lose, in any unit that the service uses for all its transactions.
   work: u64,

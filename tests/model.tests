@@ -88,6 +88,11 @@ fn check_wait(
     return []
   }
 
+  if waiter.job == 0 {
+    expect breaker.wait(waiter, holders) fails :no_job
+    return []
+  }
+
   model.stop_waiting(waiter.id)
   model.reports[waiter.id] = waiter
   for holder in holders { model.waits.push_unique((waiter.id, holder)) }
@@ -117,7 +122,13 @@ test "any steps give the model's answers, and leave nothing behind" (patience: u
     match step {
       :wait(report, id, holders) => {
         ids = holders.map(holder => Id(holder))
-        _ = check_wait(edit breaker, edit model, Transaction { ..report, id }, ids)
+        waiter = Transaction { ..report, id }
+        _ = check_wait(edit breaker, edit model, waiter, ids)
+
+        // The job is often drawn as 0, and refusals alone would leave few loops to break.
+        if waiter.job == 0 {
+          _ = check_wait(edit breaker, edit model, Transaction { ..waiter, job: 1 }, ids)
+        }
       }
       :stop_waiting(id) => {
         breaker.stop_waiting(id)
@@ -144,7 +155,7 @@ test "a long, crowded run gives the model's answers" {
   retry_counts = [-2, -1, 0, 1].filter_map(gap => u32.of(Int(patience) + gap))
   var breaker = Breaker(patience), model = Model { patience }
   var rng = random.new(1), multiple_aborts = 0
-  for _ in 0..60_000 {
+  for _ in 0..75_000 {
     id = Id(rng.below(8))
     if model.aborted.has(id) or rng.below(10) == 0 {
       breaker.finish(id)
@@ -152,7 +163,7 @@ test "a long, crowded run gives the model's answers" {
       continue
     }
 
-    (job, work) = (u64(1 + rng.below(4)), u64(rng.below(6)))
+    (job, work) = (u64(rng.below(5)), u64(rng.below(6)))
     retries = retry_counts[rng.below(retry_counts.size)]
     holders = List.filled_by(rng.below(5), _ => Id(rng.below(8))).filter(holder => holder != id)
     aborts = check_wait(edit breaker, edit model, Transaction { id, job, work, retries }, holders)

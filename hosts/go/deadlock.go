@@ -41,9 +41,9 @@ type ID uint64
 type Transaction struct {
 	ID ID
 
-	// Job must stay the same when a job is retried, and be lower for one that began earlier, or
-	// else a job could lose forever. The ID of its first attempt will do. If ID itself is like
-	// that, Job can be left 0 on every transaction.
+	// Job is required, and [Breaker.Wait] refuses 0. It must stay the same when a job is retried,
+	// and be lower for one that began earlier, or else a job could lose forever. The ID of its
+	// first attempt will do, if IDs rise and start above 0.
 	Job uint64
 
 	// Work is what an abort would lose, in any unit that's the same for all transactions.
@@ -83,6 +83,10 @@ var (
 	// ErrWaitsOnItself means that the waiter was among its own holders. A transaction that
 	// upgrades a lock should list only the others.
 	ErrWaitsOnItself = errors.New("deadlock: a transaction can't wait on itself")
+
+	// ErrNoJob means that the waiter's Job was 0. Without one, a retry can't be told from a new
+	// job, and the same job could lose forever.
+	ErrNoJob = errors.New("deadlock: Job must be set, and kept the same on a retry")
 
 	// ErrClosed means that the Breaker has been closed, or didn't come from [New].
 	ErrClosed = errors.New("deadlock: the breaker is closed")
@@ -124,6 +128,9 @@ func New(patience uint32) (*Breaker, error) {
 //
 // If that closes any loops, it returns the aborts that break them. The service has to roll back
 // every victim, which may be the waiter, and then call [Breaker.Finish] for it.
+//
+// A wait is refused with the first that applies of [ErrAlreadyAborted], [ErrWaitsOnItself] and
+// [ErrNoJob]. That names no victim and changes nothing, so an earlier wait stays in force.
 func (b *Breaker) Wait(waiter Transaction, holders ...ID) ([]Abort, error) {
 	report := C.deadlock_Transaction{
 		id:      C.uint64_t(waiter.ID),
@@ -228,6 +235,8 @@ func refusalError(refusal C.deadlock_Refusal) error {
 		return ErrAlreadyAborted
 	case C.deadlock_Refusal_waits_on_itself:
 		return ErrWaitsOnItself
+	case C.deadlock_Refusal_no_job:
+		return ErrNoJob
 	}
 	panic(fmt.Sprintf("deadlock: unknown refusal %d", refusal))
 }

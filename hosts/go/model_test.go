@@ -103,6 +103,8 @@ func checkWait(t *testing.T, b *deadlock.Breaker, m *model, waiter deadlock.Tran
 		refusal = deadlock.ErrAlreadyAborted
 	} else if slices.Contains(holders, waiter.ID) {
 		refusal = deadlock.ErrWaitsOnItself
+	} else if waiter.Job == 0 {
+		refusal = deadlock.ErrNoJob
 	}
 	aborts, err := b.Wait(waiter, holders...)
 	if !errors.Is(err, refusal) || err != nil && len(aborts) > 0 {
@@ -154,7 +156,7 @@ func pick[T any](rng *rand.Rand, choices ...T) T { return choices[rng.IntN(len(c
 // sign on their way through cgo.
 func TestCrowdedRunGivesTheModelsAnswers(t *testing.T) {
 	ids := []ID{0, 1, 2, 1 << 32, 1<<32 + 1, 1 << 63, math.MaxUint64}
-	jobs := []uint64{1, 2, 3, 4, 1 << 32, 1 << 63, math.MaxUint64 - 1, math.MaxUint64}
+	jobs := []uint64{0, 1, 2, 3, 4, 1 << 32, 1 << 63, math.MaxUint64 - 1, math.MaxUint64}
 	amounts := []uint64{0, 1, 2, 3, 1 << 32, 1 << 63, math.MaxUint64 - 1, math.MaxUint64}
 	for _, patience := range []uint32{0, 1, 2, 7, 1 << 16, math.MaxUint32} {
 		t.Run(fmt.Sprint("patience ", patience), func(t *testing.T) {
@@ -167,7 +169,7 @@ func TestCrowdedRunGivesTheModelsAnswers(t *testing.T) {
 			rng := rand.New(rand.NewPCG(1, uint64(patience)))
 			seen := map[string]int{}
 
-			for range 100_000 {
+			for range 120_000 {
 				id := pick(rng, ids...)
 				switch roll := rng.IntN(20); {
 				case roll == 0:
@@ -199,7 +201,7 @@ func TestCrowdedRunGivesTheModelsAnswers(t *testing.T) {
 
 			t.Log(seen)
 			kinds := []string{"no victim", "one victim", "several victims",
-				deadlock.ErrAlreadyAborted.Error(), deadlock.ErrWaitsOnItself.Error()}
+				deadlock.ErrAlreadyAborted.Error(), deadlock.ErrWaitsOnItself.Error(), deadlock.ErrNoJob.Error()}
 			if patience > 0 { // Otherwise everyone is protected.
 				kinds = append(kinds, "the waiter alone")
 			}
