@@ -8,7 +8,8 @@
 4. The cheapest transaction in a loop goes, unless its retries protect it. The cheapest unprotected one
    that's in all of a wait's loops goes alone whenever that replaces several and loses no more work.
 5. No job loses forever: after a set number of retries, it only loses to older jobs. So patience
-   limits a job's losses only once it's the oldest.
+   limits a job's losses only once it's the oldest. This relies on the `Job` that the service gives,
+   as README.md says.
 6. A wait counts from when it's reported until it ends, and neither longer nor shorter.
 7. Every call ends, since the service makes it under the mutex that guards all of its locks.
 8. A finished transaction leaves nothing behind.

@@ -62,7 +62,8 @@ wait(deadlock.Transaction{ID: 2, Job: 2, Work: 90}, 1) // This closes the loop.
 - Grant each lock in the order that it was asked for, as the demo does, or newcomers can starve a job
   that's never aborted. A waiter's holders then include the conflicting requests queued ahead of it.
 - Give every transaction a `Job` other than 0, and a lower one to a job that began earlier. The ID of
-  its first attempt will do, if your IDs rise and start above 0.
+  its first attempt will do, if your IDs rise and start above 0. Two may have the same `Job`, but that
+  tie goes against the higher `ID`, so with one constant for all, a job can still lose forever.
 - On a retry, add one to `Retries` and **keep `Job` the same**. The library can't tell if a retry is
   given a different `Job`, and the promise that no job loses forever then doesn't hold.
 
