@@ -39,3 +39,50 @@ test "a new wait replaces what was reported with the last one" {
   expect graph.report(1) == Transaction { id: 1, job: 1, work: 8 }
   expect graph.report(3) is none
 }
+
+fn waiting(id: Id) -> Transaction { Transaction { id, job: 1, work: 0 } }
+
+// 2 waits on the holder 1, and 3 and 4 have queued behind it.
+fn queue() -> WaitGraph {
+  var graph = WaitGraph()
+  graph.set_waits(waiting(2), [1])
+  graph.set_queued_waits(waiting(3), [], [2])
+  graph.set_queued_waits(waiting(4), [], [2, 3, 3])
+  graph
+}
+
+test "one that's named as ahead is a holder if it's in both lists, or isn't waiting" {
+  var graph = queue()
+  graph.set_queued_waits(waiting(5), [2], [1, 2, 3])
+  expect graph.holders_of(5) == Set.of([1, 2, 3])
+  expect graph.holders_of(5).filter(id => graph.is_behind(5, id)) == Set.of([3])
+}
+
+test "reporting again keeps a place and a count, and stopping loses both for good" {
+  var graph = queue()
+  graph.count_passed(Set.of([1, 3]))
+  if each(true, false) {
+    graph.set_waits(waiting(3), [2])
+  } else {
+    graph.set_queued_waits(waiting(3), [2], [])
+  }
+
+  expect graph.is_behind(4, 3) and not graph.is_behind(3, 2)
+  expect graph.times_passed(3) == 1 and graph.times_passed(1) == 0
+
+  graph.remove_waiter(3)
+  graph.set_waits(waiting(3), [2])
+  expect graph.waits(4, 3) and not graph.is_behind(4, 3) and graph.times_passed(3) == 0
+}
+
+test "a passer becomes a holder for those ahead of it and those behind it" {
+  var graph = queue()
+  expect graph.let_pass(3) == [2]
+  expect graph.report(3) is none and graph.holders_of(3).is_empty()
+  expect graph.holders_of(2) == Set.of([1, 3]) and graph.waiters_on(3) == Set.of([2, 4])
+  expect not graph.is_behind(2, 3) and not graph.is_behind(4, 3) and graph.is_behind(4, 2)
+
+  graph.count_passed(Set.of([2]))
+  for id in u64(1)..5 { graph.remove_waiter(id) }
+  expect graph.is_empty()
+}
