@@ -7,6 +7,10 @@ import ./waits { WaitGraph }
 // A step ahead goes from a waiter to its holder, and a step behind goes the other way.
 pub type Direction = ahead | behind
 
+pub fn Direction.opposite(self) -> Direction {
+  if self == :ahead { :behind } else { :ahead }
+}
+
 // The transactions that have been reached, in order. Each has the position of an earlier one that
 // leads to it, apart from the first, where the search began.
 pub type Trail { pub readonly direction: Direction, parents: Map<Id, Size> = Map() }
@@ -19,8 +23,22 @@ pub spec fn Trail.start(self) -> Id? {
   if @parents.size > 0 { @parents.key_at(0) } else { none }
 }
 
-spec fn is_step(graph: WaitGraph, direction: Direction, from: Id, to: Id) -> Bool {
+pub spec fn is_step(graph: WaitGraph, direction: Direction, from: Id, to: Id) -> Bool {
   if direction == :ahead { graph.waits(from, to) } else { graph.waits(to, from) }
+}
+
+// Returns those that are one step from `from`.
+pub fn steps(graph: WaitGraph, direction: Direction, from: Id) -> read Set<Id> {
+  claim every to: Id { result.has(to) == is_step(graph, direction, from, to) }
+
+  if direction == :ahead { graph.holders_of(from) } else { graph.waiters_on(from) }
+}
+
+// Returns those that have been reached, with the nearest first.
+pub fn Trail.ids(self) -> Set<Id> {
+  claim every id: Id { result.has(id) == @has(id) }
+
+  Set.of(@parents.keys())
 }
 
 // Every step of the trail is a real wait, from an earlier position.
@@ -87,12 +105,7 @@ pub fn Trail.grow(edit self, graph: WaitGraph, spared: Set<Id>, id: Id, parent: 
     }
 
     proof search_is_bounded(graph, @parents.key_at(0), @parents.keys())
-    from = @parents.key_at(at)
-    match @direction {
-      :ahead => @extend(at, graph.holders_of(from), spared)
-      :behind => @extend(at, graph.waiters_on(from), spared)
-    }
-
+    @extend(at, steps(graph, @direction, @parents.key_at(at)), spared)
     at += 1
   }
 }
