@@ -207,8 +207,9 @@ fn cheapest_of_each_loop(graph: WaitGraph, policy: Policy, waiter: Id) -> List<A
   aborts
 }
 
-// Returns those that could be in a loop through `waiter`, which is nobody unless there is one.
-fn suspects(graph: WaitGraph, waiter: Id) -> Set<Id> {
+// Returns those that could be in a loop through `waiter`, which is nobody unless there is one. The
+// nearest come first.
+pub fn suspects(graph: WaitGraph, waiter: Id) -> Set<Id> {
   claim every chain: List<Id> {
     if is_loop(graph, chain) and chain.has(waiter) {
       every id in chain { result.has(id) }
