@@ -1,4 +1,4 @@
-// Spots a deadlock as it forms, and names the transactions to abort.
+// Spots a deadlock as it forms, and names the transactions to abort or to let pass in a queue.
 
 pub module
 
@@ -9,6 +9,7 @@ must not panic
 must terminate
 
 import ./loops { is_loop }
+import ./passes
 import ./policy { Policy }
 import ./victims
 import ./waits { WaitGraph }
@@ -16,6 +17,10 @@ import ./waits { WaitGraph }
 pub type Id = policy.Id
 pub type Transaction = policy.Transaction
 pub type Abort = victims.Abort
+pub type Pass = passes.Pass
+
+// What breaks the loops that a queued wait closed. The passes come first, in order.
+pub data Remedy { passes: List<Pass> = [], aborts: List<Abort> = [] }
 
 // Why a wait wasn't recorded. If several apply, it's the first of them.
 pub type Refusal = already_aborted | waits_on_itself | no_job
@@ -63,7 +68,7 @@ spec fn Breaker.remembers(self, id: Id) -> Bool {
 }
 
 // A job that has been retried `patience` times is protected, and from then on only loses to older
-// jobs that are protected too.
+// jobs that are protected too. A wait can be passed in `patience` calls.
 export fn Breaker.new(patience: u32) -> Breaker {
   claim result.policy.patience == patience and result.aborted.is_empty()
   claim every a: Id, b: Id { not result.graph.waits(a, b) }
@@ -132,9 +137,7 @@ export fn Breaker.wait(edit self, waiter: Transaction, holders: [Id]) -> List<Ab
     }
   }
 
-  if @aborted.has(waiter.id) { fail :already_aborted }
-  if holders.has(waiter.id) { fail :waits_on_itself }
-  if waiter.job == 0 { fail :no_job }
+  @check(waiter, holders, [])
 
   // There was no loop before this call, so any loop now goes through a new wait of the waiter's. A
   // queue reports again each time that it moves up, and that mustn't cost a search.
@@ -147,22 +150,7 @@ export fn Breaker.wait(edit self, waiter: Transaction, holders: [Id]) -> List<Ab
   aborts = if adds_a_wait { victims.choose(@graph, @policy, waiter.id) } else { [] }
   spec tangled = @graph
   prove every id: Id { not tangled.waits(id, id) } by { prove not is_loop(old @graph, [id]) }
-  for at, abort in aborts {
-    invariant every id: Id {
-      @aborted.has(id) == ((old @aborted).has(id) or any i in 0..at { aborts[i].victim == id })
-    }
-
-    invariant every a: Id, b: Id {
-      @graph.waits(a, b) == (tangled.waits(a, b) and not @aborted.has(a))
-    }
-
-    invariant every id: Id {
-      @graph.report(id) == if @aborted.has(id) { none } else { tangled.report(id) }
-    }
-
-    @graph.remove_waiter(abort.victim)
-    @aborted.add(abort.victim)
-  }
+  abort_all(edit @graph, edit @aborted, aborts)
 
   // A loop that was left would be new, so it would go through the waiter, yet have no victim.
   prove every chain: List<Id> { not is_loop(@graph, chain) } by {
@@ -177,6 +165,43 @@ export fn Breaker.wait(edit self, waiter: Transaction, holders: [Id]) -> List<Ab
   aborts
 }
 
+// Like `wait`, for a waiter that's also queued behind the conflicting requests of those `ahead`.
+// Loops are broken by passes where they can be, and the rest by aborts. A passer's wait ends at
+// once, and it has to be granted its lock before any other call.
+export fn Breaker.wait_queued(edit self, waiter: Transaction, holders: [Id], ahead: [Id]) -> Remedy
+    fails Refusal {
+  @check(waiter, holders, ahead)
+
+  adds_a_wait = holders.any(id => not @graph.waits(waiter.id, id))
+    or ahead.any(id => not @graph.waits(waiter.id, id))
+  @graph.set_queued_waits(waiter, holders, ahead)
+  if not adds_a_wait { return Remedy {} }
+
+  suspects = victims.suspects(@graph, waiter.id)
+  if suspects.is_empty() { return Remedy {} }
+
+  granted = passes.choose(@graph, @policy, waiter.id, suspects)
+  passed = passes.grant(edit @graph, granted)
+  aborts = victims.choose(@graph, @policy, waiter.id)
+  abort_all(edit @graph, edit @aborted, aborts)
+  @graph.count_passed(passed)
+  Remedy { passes: granted, aborts }
+}
+
+fn Breaker.check(self, waiter: Transaction, holders: [Id], ahead: [Id]) {
+  if @aborted.has(waiter.id) { fail Refusal.already_aborted }
+  if holders.has(waiter.id) or ahead.has(waiter.id) { fail Refusal.waits_on_itself }
+  if waiter.job == 0 { fail Refusal.no_job }
+}
+
+// Ends the victims' waits, and remembers them until they finish.
+fn abort_all(edit graph: WaitGraph, edit aborted: Set<Id>, aborts: [Abort]) {
+  for abort in aborts {
+    graph.remove_waiter(abort.victim)
+    aborted.add(abort.victim)
+  }
+}
+
 // Lets a claim speak of the graph as it is partway through `wait`.
 fn with_wait(graph: WaitGraph, waiter: Transaction, holders: [Id]) -> WaitGraph {
   var next = graph
@@ -184,7 +209,8 @@ fn with_wait(graph: WaitGraph, waiter: Transaction, holders: [Id]) -> WaitGraph 
   next
 }
 
-// Records that a transaction no longer waits on anyone. Others may still wait on it.
+// Records that a transaction no longer waits on anyone. Others may still wait on it, and it's a
+// holder for those that were behind it.
 export fn Breaker.stop_waiting(edit self, id: Id) {
   claim every a: Id, b: Id { @graph.waits(a, b) == ((old @graph).waits(a, b) and a != id) }
   claim @graph.report(id) is none
