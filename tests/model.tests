@@ -1,6 +1,6 @@
 // Compares the library with a slow model that lists every loop, and shares no code with it.
 
-import deadlock { Abort, Breaker, Id, Transaction }
+import deadlock { Abort, Breaker, Id, Pass, Refusal, Remedy, Transaction }
 import random
 
 type Model {
@@ -8,6 +8,10 @@ type Model {
   waits: List<(Id, Id)> = [],
   reports: Map<Id, Transaction> = Map(),
   aborted: List<Id> = [],
+
+  // The waits that are on one who's only ahead, and an entry for each call in which one was passed.
+  places: List<(Id, Id)> = [],
+  passed: List<Id> = [],
 }
 
 fn Model.loops_from(self, path: List<Id>) -> List<List<Id>> {
@@ -60,8 +64,29 @@ fn Model.victims(self) -> List<Id> {
   victims
 }
 
+fn Model.may_pass(self, id: Id) -> Bool {
+  @waits.all(pair => pair.0 != id or @places.has(pair))
+    and not @places.any(pair => pair.0 == id and @passed.count(each => each == pair.1) >= @patience)
+}
+
+fn Model.next_passer(self) -> Id? {
+  @loops().map(chain => chain[0]).filter(id => @may_pass(id)).min_by(id => (@reports[id].job, id))
+}
+
+fn Model.report(edit self, waiter: Transaction, holders: [Id], ahead: [Id]) {
+  @waits.retain(pair => pair.0 != waiter.id)
+  @places.retain(pair => pair.0 != waiter.id)
+  @reports[waiter.id] = waiter
+  for id in holders + ahead {
+    @waits.push_unique((waiter.id, id))
+    if not holders.has(id) and @reports.has(id) { @places.push_unique((waiter.id, id)) }
+  }
+}
+
 fn Model.stop_waiting(edit self, id: Id) {
   @waits.retain(pair => pair.0 != id)
+  @places.retain(pair => pair.0 != id and pair.1 != id)
+  @passed.retain(each => each != id)
   @reports.swap_remove(id)
 }
 
@@ -71,6 +96,13 @@ fn Model.finish(edit self, id: Id) {
   @aborted.retain(each => each != id)
 }
 
+fn Model.refusal(self, waiter: Transaction, named: [Id]) -> Refusal? {
+  if @aborted.has(waiter.id) { return :already_aborted }
+  if named.has(waiter.id) { return :waits_on_itself }
+  if waiter.job == 0 { return :no_job }
+  none
+}
+
 // Reports a wait to both, and returns the aborts once they've been checked.
 fn check_wait(
   edit breaker: Breaker,
@@ -78,26 +110,58 @@ fn check_wait(
   waiter: Transaction,
   holders: [Id],
 ) -> List<Abort> {
-  if model.aborted.has(waiter.id) {
-    expect breaker.wait(waiter, holders) fails :already_aborted
+  refusal = model.refusal(waiter, holders)
+  aborts = breaker.wait(waiter, holders) catch e {
+    expect refusal == e
     return []
   }
 
-  if holders.has(waiter.id) {
-    expect breaker.wait(waiter, holders) fails :waits_on_itself
-    return []
+  expect refusal is none
+  model.report(waiter, holders, [])
+  check_aborts(edit model, waiter, aborts)
+  aborts
+}
+
+fn check_queued(
+  edit breaker: Breaker,
+  edit model: Model,
+  waiter: Transaction,
+  holders: [Id],
+  ahead: [Id],
+) -> Remedy {
+  refusal = model.refusal(waiter, holders + ahead)
+  remedy = breaker.wait_queued(waiter, holders, ahead) catch e {
+    expect refusal == e
+    return Remedy {}
   }
 
-  if waiter.job == 0 {
-    expect breaker.wait(waiter, holders) fails :no_job
-    return []
+  expect refusal is none
+  model.report(waiter, holders, ahead)
+  check_passes(edit model, waiter, remedy.passes)
+  check_aborts(edit model, waiter, remedy.aborts)
+  remedy
+}
+
+fn check_passes(edit model: Model, waiter: Transaction, passes: [Pass]) {
+  var passed = List<Id>()
+  for pass in passes {
+    expect model.next_passer() == pass.passer
+    expect model.loops().has(pass.chain)
+      and pass.chain[0] == waiter.id
+      and pass.chain.has(pass.passer)
+    for (_, ahead) in model.places.filter(pair => pair.0 == pass.passer) {
+      model.waits.push_unique((ahead, pass.passer))
+      passed.push_unique(ahead)
+    }
+
+    model.stop_waiting(pass.passer)
   }
 
-  model.stop_waiting(waiter.id)
-  model.reports[waiter.id] = waiter
-  for holder in holders { model.waits.push_unique((waiter.id, holder)) }
+  expect model.next_passer() is none
+  model.passed.extend(passed)
+}
 
-  aborts = breaker.wait(waiter, holders)
+fn check_aborts(edit model: Model, waiter: Transaction, aborts: [Abort]) {
   victims = aborts.map(abort => abort.victim)
   expect victims == model.victims()
 
@@ -110,11 +174,15 @@ fn check_wait(
   for victim in victims { model.stop_waiting(victim) }
   model.aborted.extend(victims)
   expect model.loops().is_empty()
-  aborts
 }
 
 type Few = u64 where it < 5
-type Step = wait(Transaction, Few, List<Few>) | stop_waiting(Few) | finish(Few)
+
+type Step =
+  | wait(Transaction, Few, List<Few>)
+  | wait_queued(Transaction, Few, List<Few>, List<Few>)
+  | stop_waiting(Few)
+  | finish(Few)
 
 test "any steps give the model's answers, and leave nothing behind" (patience: u32, steps: [Step]) {
   var breaker = Breaker(patience), model = Model { patience }
@@ -128,6 +196,20 @@ test "any steps give the model's answers, and leave nothing behind" (patience: u
         // The job is often drawn as 0, and refusals alone would leave few loops to break.
         if waiter.job == 0 {
           _ = check_wait(edit breaker, edit model, Transaction { ..waiter, job: 1 }, ids)
+        }
+      }
+      :wait_queued(report, id, some_holders, some_ahead) => {
+        (holders, ahead) = (some_holders.map(each => Id(each)), some_ahead.map(each => Id(each)))
+        waiter = Transaction { ..report, id }
+        _ = check_queued(edit breaker, edit model, waiter, holders, ahead)
+        if waiter.job == 0 {
+          _ = check_queued(
+            edit breaker,
+            edit model,
+            Transaction { ..waiter, job: 1 },
+            holders,
+            ahead,
+          )
         }
       }
       :stop_waiting(id) => {
@@ -171,4 +253,51 @@ test "a long, crowded run gives the model's answers" {
   }
 
   expect multiple_aborts > 100
+}
+
+// Most of the queued waits name no holder, or few could pass. 0 names many, to close several loops.
+test "a long, crowded run with queues gives the model's answers" {
+  patience = each(u32(0), 1, 2, u32.max_value())
+  var breaker = Breaker(patience), model = Model { patience }
+  var rng = random.new(1), multiple_passes = 0, mixed = 0
+  for _ in 0..100_000 {
+    id = Id(rng.below(8))
+    if model.aborted.has(id) or rng.below(12) == 0 {
+      breaker.finish(id)
+      model.finish(id)
+      continue
+    }
+
+    if rng.below(20) == 0 {
+      breaker.stop_waiting(id)
+      model.stop_waiting(id)
+      continue
+    }
+
+    waiter = Transaction {
+      id,
+      job: u64(rng.below(9)),
+      work: u64(rng.below(6)),
+      retries: u32(rng.below(3)),
+    }
+
+    count = if id == 0 { 8 } else { 1 + rng.below(2) }
+    named = List.filled_by(count, _ => Id(rng.below(8))).filter(other => other != id)
+    if rng.below(8) == 0 {
+      _ = check_wait(edit breaker, edit model, waiter, named)
+      continue
+    }
+
+    (holders, ahead) = if rng.below(3) > 0 {
+      (List<Id>(), named.filter(other => model.reports.has(other)))
+    } else {
+      (copy named.first_items(rng.below(count + 1)), copy named.last_items(rng.below(count + 1)))
+    }
+
+    remedy = check_queued(edit breaker, edit model, waiter, holders, ahead)
+    if remedy.passes.size > 1 { multiple_passes += 1 }
+    if remedy.passes.size > 0 and remedy.aborts.size > 0 { mixed += 1 }
+  }
+
+  expect patience == 0 or (multiple_passes > 100 and mixed > 100)
 }
