@@ -1,4 +1,5 @@
-// Package deadlock spots a deadlock as it forms, and names the transactions to abort.
+// Package deadlock spots a deadlock as it forms, and names the transactions to abort or to let
+// pass in a queue.
 //
 // The service reports each wait to a [Breaker]. Locks, rollback and retries remain its own job.
 package deadlock
@@ -13,6 +14,7 @@ typedef struct {
   deadlock_Heap heap;
   deadlock_Breaker breaker;
   deadlock_AbortListOrRefusal answer;
+  deadlock_RemedyOrRefusal queued_answer;
 } State;
 */
 import "C"
@@ -64,14 +66,31 @@ type Abort struct {
 
 // String returns a line for the log, such as "abort 1 to break 2 -> 1 -> 2".
 func (a Abort) String() string {
+	return logLine(fmt.Sprintf("abort %d", a.Victim), a.Chain)
+}
+
+// Pass names a transaction to grant its lock out of turn, and the deadlock that this breaks.
+type Pass struct {
+	Passer ID
+
+	// Chain is a loop that stood just before this pass, in the same form as an [Abort]'s.
+	Chain []ID
+}
+
+// String returns a line for the log, such as "let 3 pass to break 1 -> 3 -> 2 -> 1".
+func (p Pass) String() string {
+	return logLine(fmt.Sprintf("let %d pass", p.Passer), p.Chain)
+}
+
+func logLine(action string, chain []ID) string {
 	var line strings.Builder
-	fmt.Fprintf(&line, "abort %d", a.Victim)
-	if len(a.Chain) > 0 {
+	line.WriteString(action)
+	if len(chain) > 0 {
 		line.WriteString(" to break ")
-		for _, id := range a.Chain {
+		for _, id := range chain {
 			fmt.Fprintf(&line, "%d -> ", id)
 		}
-		fmt.Fprint(&line, a.Chain[0])
+		fmt.Fprint(&line, chain[0])
 	}
 	return line.String()
 }
@@ -80,8 +99,8 @@ var (
 	// ErrAlreadyAborted means that the waiter has been named as a victim, and has to roll back.
 	ErrAlreadyAborted = errors.New("deadlock: the transaction has been chosen to abort")
 
-	// ErrWaitsOnItself means that the waiter was among its own holders. A transaction that
-	// upgrades a lock should list only the others.
+	// ErrWaitsOnItself means that the waiter was among its own holders, or those ahead of it. A
+	// transaction that upgrades a lock should list only the others.
 	ErrWaitsOnItself = errors.New("deadlock: a transaction can't wait on itself")
 
 	// ErrNoJob means that the waiter's Job was 0. Without one, a retry can't be told from a new
@@ -107,7 +126,8 @@ type Breaker struct {
 }
 
 // New returns a Breaker, which has to be closed. A job that has been retried patience times is
-// protected, and from then on only loses to older jobs that are protected too.
+// protected, and from then on only loses to older jobs that are protected too. Patience is also
+// the most calls in which one wait can be passed.
 func New(patience uint32) (*Breaker, error) {
 	b := &Breaker{state: (*C.State)(C.calloc(1, C.sizeof_State))}
 	if b.state == nil {
@@ -132,16 +152,7 @@ func New(patience uint32) (*Breaker, error) {
 // A wait is refused with the first that applies of [ErrAlreadyAborted], [ErrWaitsOnItself] and
 // [ErrNoJob]. That names no victim and changes nothing, so an earlier wait stays in force.
 func (b *Breaker) Wait(waiter Transaction, holders ...ID) ([]Abort, error) {
-	report := C.deadlock_Transaction{
-		id:      C.uint64_t(waiter.ID),
-		job:     C.uint64_t(waiter.Job),
-		work:    C.uint64_t(waiter.Work),
-		retries: C.uint32_t(waiter.Retries),
-	}
-	ids := C.deadlock_U64Slice{
-		data: (*C.uint64_t)(unsafe.SliceData(holders)),
-		size: C.size_t(len(holders)),
-	}
+	report, ids := toReport(waiter), toSlice(holders)
 
 	var aborts []Abort
 	var refusal error
@@ -165,7 +176,45 @@ func (b *Breaker) Wait(waiter Transaction, holders ...ID) ([]Abort, error) {
 	return aborts, refusal
 }
 
-// StopWaiting records that a transaction no longer waits on anyone. Others may still wait on it.
+// WaitQueued is like [Breaker.Wait], for a waiter that's also queued behind the conflicting requests
+// of those ahead. One that's in both lists, or has no wait on record, counts as a holder. The
+// refusals are the same.
+//
+// If that closes any loops, it returns the passes and then the aborts that break them. The service
+// has to grant each passer its lock before any other call. That wait has already ended, and those
+// that were ahead of the passer now wait on it.
+//
+// Report every other grant with [Breaker.StopWaiting], or else its holder still counts as queued,
+// and somebody could be let past it.
+func (b *Breaker) WaitQueued(waiter Transaction, holders, ahead []ID) ([]Pass, []Abort, error) {
+	report, holderIDs, aheadIDs := toReport(waiter), toSlice(holders), toSlice(ahead)
+
+	var passes []Pass
+	var aborts []Abort
+	var refusal error
+	err := b.call(func(s *C.State) C.deadlock_TryStatus {
+		answer := &s.queued_answer
+		status := C.deadlock_try_Breaker_wait_queued(&s.heap, &s.breaker, &report, holderIDs, aheadIDs, answer)
+		if status != C.deadlock_RETURNED {
+			return status
+		}
+		payload := unsafe.Pointer(&answer.anon0)
+		if answer.kind == C.deadlock_RemedyOrRefusal_failed {
+			refusal = refusalError(*(*C.deadlock_Refusal)(payload))
+			return status
+		}
+		remedy := (*C.deadlock_Remedy)(payload)
+		passes, aborts = copyPasses(&remedy.passes), copyAborts(&remedy.aborts)
+		return C.deadlock_try_drop_Remedy(&s.heap, remedy)
+	})
+	if err != nil {
+		return nil, nil, err
+	}
+	return passes, aborts, refusal
+}
+
+// StopWaiting records that a transaction no longer waits on anyone. Others may still wait on it, and
+// it's a holder for those that were queued behind it.
 func (b *Breaker) StopWaiting(id ID) error {
 	return b.call(func(s *C.State) C.deadlock_TryStatus {
 		return C.deadlock_try_Breaker_stop_waiting(&s.heap, &s.breaker, C.uint64_t(id))
@@ -220,13 +269,37 @@ func (b *Breaker) call(f func(*C.State) C.deadlock_TryStatus) error {
 	return b.err
 }
 
+func toReport(waiter Transaction) C.deadlock_Transaction {
+	return C.deadlock_Transaction{
+		id:      C.uint64_t(waiter.ID),
+		job:     C.uint64_t(waiter.Job),
+		work:    C.uint64_t(waiter.Work),
+		retries: C.uint32_t(waiter.Retries),
+	}
+}
+
+func toSlice(ids []ID) C.deadlock_U64Slice {
+	return C.deadlock_U64Slice{data: (*C.uint64_t)(unsafe.SliceData(ids)), size: C.size_t(len(ids))}
+}
+
+func copyChain(chain C.deadlock_U64List) []ID {
+	return slices.Clone(unsafe.Slice((*ID)(chain.data), chain.size))
+}
+
 func copyAborts(list *C.deadlock_AbortList) []Abort {
 	var aborts []Abort
 	for _, abort := range unsafe.Slice(list.data, list.size) {
-		chain := unsafe.Slice((*ID)(abort.chain.data), abort.chain.size)
-		aborts = append(aborts, Abort{Victim: ID(abort.victim), Chain: slices.Clone(chain)})
+		aborts = append(aborts, Abort{Victim: ID(abort.victim), Chain: copyChain(abort.chain)})
 	}
 	return aborts
+}
+
+func copyPasses(list *C.deadlock_PassList) []Pass {
+	var passes []Pass
+	for _, pass := range unsafe.Slice(list.data, list.size) {
+		passes = append(passes, Pass{Passer: ID(pass.passer), Chain: copyChain(pass.chain)})
+	}
+	return passes
 }
 
 func refusalError(refusal C.deadlock_Refusal) error {
