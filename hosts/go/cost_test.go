@@ -134,3 +134,101 @@ func TestBreakingLoopsCostsAboutAsMuchAsRecordingThem(t *testing.T) {
 		b.Close()
 	}
 }
+
+// tangle lists some waits, of which the last closes the loops. Jobs start again with each thousand
+// IDs, so that passers come from all over it.
+type tangle []struct {
+	id             ID
+	holders, ahead []ID
+}
+
+func (waits *tangle) add(id ID, holders, ahead []ID) {
+	*waits = append(*waits, tangle{{id, holders, ahead}}...)
+}
+
+// costOfEach reports the waits, and returns what the last one cost for each pass or abort. Those with
+// no holders have done no work, so they're aborted if it's a plain wait, and pass if it's a queued one.
+func (waits tangle) costOfEach(t *testing.T, isQueued bool, want int) time.Duration {
+	b := newBreaker(t)
+	defer b.Close()
+	for _, each := range waits[:len(waits)-1] {
+		work := uint64(min(len(each.holders), 1)) << 40
+		waitQueued(t, b, Transaction{ID: each.id, Job: 1 + uint64(each.id%1000), Work: work}, each.holders, each.ahead)
+	}
+
+	last := waits[len(waits)-1]
+	waiter := Transaction{ID: last.id, Job: 1, Retries: 3}
+	return cpuTime(t, func() {
+		if !isQueued {
+			if aborts := wait(t, b, waiter, last.holders...); len(aborts) != want {
+				t.Fatalf("got %d aborts, want %d", len(aborts), want)
+			}
+		} else if passes, aborts := waitQueued(t, b, waiter, last.holders, nil); len(passes) != want || aborts != nil {
+			t.Fatalf("got %d passes and %d aborts, want %d passes", len(passes), len(aborts), want)
+		}
+	}) / time.Duration(want)
+}
+
+// A pass begins as many waits as it ends, so it can cost a few times as much as an abort. Searching
+// again for each one would cost hundreds of times as much.
+func TestPassesCostAboutAsMuchAsAborts(t *testing.T) {
+	readers, others := idsFrom(1000, 1000), idsFrom(10_000, 1000)
+	for name, shape := range map[string]struct {
+		passes int
+		build  func(*tangle)
+	}{
+		"behind a long queue": {1000, func(waits *tangle) {
+			for i, id := range others {
+				waits.add(id, []ID{0}, others[:i])
+			}
+			for _, id := range readers {
+				waits.add(id, nil, others)
+			}
+		}},
+		"behind one writer, with a long way round": {1000, func(waits *tangle) {
+			waits.add(100_000, []ID{0}, nil)
+			for _, id := range idsFrom(100_001, crowd/4) {
+				waits.add(id, []ID{id - 1}, nil)
+			}
+			waits.add(1, []ID{100_000 + crowd/4, 0}, nil)
+			for _, id := range readers {
+				waits.add(id, nil, []ID{1})
+			}
+		}},
+		"in two layers that take turns": {1999, func(waits *tangle) {
+			waits.add(1, []ID{0}, nil)
+			for _, id := range others {
+				waits.add(id, nil, []ID{1})
+			}
+			middle := idsFrom(20_000, 100)
+			for _, id := range middle {
+				waits.add(id, others, nil)
+			}
+			for _, id := range readers {
+				waits.add(id, nil, middle)
+			}
+		}},
+		"with a long line that the first pass frees": {1000, func(waits *tangle) {
+			waits.add(99_999, []ID{0}, nil)
+			for _, id := range idsFrom(100_000, crowd/4) {
+				waits.add(id, nil, []ID{id - 1})
+			}
+			waits.add(1, []ID{0}, nil)
+			waits.add(readers[0], nil, []ID{99_999 + crowd/4})
+			for _, id := range readers[1:] {
+				waits.add(id, nil, []ID{1})
+			}
+		}},
+	} {
+		t.Run(name, func(t *testing.T) {
+			var waits tangle
+			shape.build(&waits)
+			waits.add(0, readers, nil)
+			aborting, passing := waits.costOfEach(t, false, 1000), waits.costOfEach(t, true, shape.passes)
+			t.Logf("a pass took %v, and an abort %v", passing, aborting)
+			if passing > 12*aborting {
+				t.Fail()
+			}
+		})
+	}
+}

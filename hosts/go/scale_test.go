@@ -63,11 +63,34 @@ func TestDenseQueue(t *testing.T) {
 	closeLoops(t, b, 1000, Transaction{ID: 0, Job: 1, Retries: 3}, ahead[1:]...)
 }
 
+func TestManyPassesAtOnce(t *testing.T) {
+	b, readers := newBreaker(t), idsFrom(2, crowd-1)
+	wait(t, b, Transaction{ID: 1, Job: 1}, 0)
+	for _, id := range readers {
+		waitQueued(t, b, Transaction{ID: id, Job: 1}, nil, []ID{1})
+	}
+	start := time.Now()
+	passes, aborts := waitQueued(t, b, Transaction{ID: 0, Job: 1}, readers, nil)
+	t.Logf("the last wait took %v, with %d MB held", time.Since(start), b.state.heap.size>>20)
+	if len(passes) != len(readers) || aborts != nil {
+		t.Fatalf("got %d passes and %d aborts", len(passes), len(aborts))
+	}
+	for id := range ID(crowd + 1) {
+		must(t, b.Finish(id))
+	}
+	expectIdle(t, b, true)
+}
+
 func TestEndedWaitsFreeTheirMemory(t *testing.T) {
 	b := newBreaker(t)
 	deadlock := func(id ID) {
 		wait(t, b, Transaction{ID: id, Job: 1}, id+1)
 		wait(t, b, Transaction{ID: id + 1, Job: 1}, id)
+		must(t, b.Finish(id))
+		must(t, b.Finish(id+1))
+
+		wait(t, b, Transaction{ID: id, Job: 1}, id+1)
+		waitQueued(t, b, Transaction{ID: id + 1, Job: 1}, nil, []ID{id})
 		must(t, b.Finish(id))
 		must(t, b.Finish(id+1))
 	}
