@@ -4,6 +4,7 @@ import (
 	"cmp"
 	"errors"
 	"fmt"
+	"maps"
 	"math"
 	"math/big"
 	"math/rand/v2"
@@ -21,6 +22,12 @@ type model struct {
 	reports  map[ID]deadlock.Transaction
 	holders  map[ID][]ID
 	aborted  map[ID]bool
+	isAhead  map[[2]ID]bool // By waiter, and then one of its holders that's really only ahead of it.
+	passed   map[ID]uint32
+}
+
+func newModel(patience uint32) *model {
+	return &model{patience, map[ID]deadlock.Transaction{}, map[ID][]ID{}, map[ID]bool{}, map[[2]ID]bool{}, map[ID]uint32{}}
 }
 
 // loopsFrom returns the loops that begin with path.
@@ -86,6 +93,39 @@ func (m *model) goesAlone(alone deadlock.Transaction, usual []ID) bool {
 func (m *model) stopWaiting(id ID) {
 	delete(m.reports, id)
 	delete(m.holders, id)
+	delete(m.passed, id)
+	maps.DeleteFunc(m.isAhead, func(pair [2]ID, _ bool) bool { return pair[0] == id || pair[1] == id })
+}
+
+// report records a wait, or else returns why it's refused.
+func (m *model) report(waiter deadlock.Transaction, holders, ahead []ID) error {
+	all := slices.Concat(holders, ahead)
+	if m.aborted[waiter.ID] {
+		return deadlock.ErrAlreadyAborted
+	} else if slices.Contains(all, waiter.ID) {
+		return deadlock.ErrWaitsOnItself
+	} else if waiter.Job == 0 {
+		return deadlock.ErrNoJob
+	}
+	m.reports[waiter.ID], m.holders[waiter.ID] = waiter, all
+	for _, id := range all {
+		_, isWaiting := m.reports[id]
+		m.isAhead[[2]ID{waiter.ID, id}] = isWaiting && !slices.Contains(holders, id)
+	}
+	return nil
+}
+
+// mayPass returns the members of loops that may pass, with the first to do so first.
+func (m *model) mayPass(loops [][]ID) []ID {
+	ids := slices.DeleteFunc(slices.Concat(loops...), func(id ID) bool {
+		return slices.ContainsFunc(m.holders[id], func(other ID) bool {
+			return !m.isAhead[[2]ID{id, other}] || m.passed[other] >= m.patience
+		})
+	})
+	slices.SortFunc(ids, func(a, b ID) int {
+		return cmp.Or(cmp.Compare(m.reports[a].Job, m.reports[b].Job), cmp.Compare(a, b))
+	})
+	return ids
 }
 
 func (m *model) finish(id ID) {
@@ -98,14 +138,7 @@ func (m *model) finish(id ID) {
 
 // checkWait reports a wait to both, compares their answers, and says what kind it was.
 func checkWait(t *testing.T, b *deadlock.Breaker, m *model, waiter deadlock.Transaction, holders []ID) string {
-	var refusal error
-	if m.aborted[waiter.ID] {
-		refusal = deadlock.ErrAlreadyAborted
-	} else if slices.Contains(holders, waiter.ID) {
-		refusal = deadlock.ErrWaitsOnItself
-	} else if waiter.Job == 0 {
-		refusal = deadlock.ErrNoJob
-	}
+	refusal := m.report(waiter, holders, nil)
 	aborts, err := b.Wait(waiter, holders...)
 	if !errors.Is(err, refusal) || err != nil && len(aborts) > 0 {
 		t.Fatalf("Wait(%+v, %v) = %v, %v, want the error %v", waiter, holders, aborts, err, refusal)
@@ -113,8 +146,45 @@ func checkWait(t *testing.T, b *deadlock.Breaker, m *model, waiter deadlock.Tran
 	if refusal != nil {
 		return refusal.Error()
 	}
+	return checkAborts(t, m, waiter, aborts)
+}
 
-	m.reports[waiter.ID], m.holders[waiter.ID] = waiter, holders
+// checkQueued does the same for a queued wait.
+func checkQueued(t *testing.T, b *deadlock.Breaker, m *model, waiter deadlock.Transaction, holders, ahead []ID) string {
+	refusal := m.report(waiter, holders, ahead)
+	passes, aborts, err := b.WaitQueued(waiter, holders, ahead)
+	if !errors.Is(err, refusal) || err != nil && len(passes)+len(aborts) > 0 {
+		t.Fatalf("WaitQueued(%+v, %v, %v) = %v, %v, %v, want the error %v", waiter, holders, ahead, passes, aborts, err, refusal)
+	}
+	if refusal != nil {
+		return refusal.Error()
+	}
+
+	passed := map[ID]bool{}
+	for _, pass := range passes {
+		loops := m.loopsFrom(waiter.ID)
+		if want := m.mayPass(loops); len(want) == 0 || want[0] != pass.Passer {
+			t.Fatalf("%v: want the first of %v, in %+v", pass, want, *m)
+		}
+		if !slices.Contains(pass.Chain, pass.Passer) ||
+			!slices.ContainsFunc(loops, func(loop []ID) bool { return slices.Equal(loop, pass.Chain) }) {
+			t.Fatalf("%v: the chain should have the passer, and be among %v", pass, loops)
+		}
+		for _, id := range m.holders[pass.Passer] {
+			m.holders[id], passed[id] = append(m.holders[id], pass.Passer), true
+		}
+		m.stopWaiting(pass.Passer)
+	}
+	if left := m.mayPass(m.loopsFrom(waiter.ID)); len(left) > 0 {
+		t.Fatalf("after %v, %v may still pass, in %+v", passes, left, *m)
+	}
+	for id := range passed {
+		m.passed[id]++
+	}
+	return []string{"no pass", "one pass", "several passes"}[min(len(passes), 2)] + ", " + checkAborts(t, m, waiter, aborts)
+}
+
+func checkAborts(t *testing.T, m *model, waiter deadlock.Transaction, aborts []deadlock.Abort) string {
 	loops := m.loopsFrom(waiter.ID)
 	want := m.usualVictims(loops)
 	kind := []string{"no victim", "one victim", "several victims"}[min(len(want), 2)]
@@ -140,7 +210,7 @@ func checkWait(t *testing.T, b *deadlock.Breaker, m *model, waiter deadlock.Tran
 		}
 	}
 	if !slices.Equal(victims, want) {
-		t.Fatalf("Wait(%+v, %v) aborted %v, want %v, in %+v", waiter, holders, victims, want, *m)
+		t.Fatalf("%+v aborted %v, want %v, in %+v", waiter, victims, want, *m)
 	}
 
 	for _, victim := range victims {
@@ -165,7 +235,7 @@ func TestCrowdedRunGivesTheModelsAnswers(t *testing.T) {
 				t.Fatal(err)
 			}
 			defer b.Close()
-			m := &model{patience, map[ID]deadlock.Transaction{}, map[ID][]ID{}, map[ID]bool{}}
+			m := newModel(patience)
 			rng := rand.New(rand.NewPCG(1, uint64(patience)))
 			seen := map[string]int{}
 
@@ -225,7 +295,7 @@ func TestBraidedLoopsGiveTheModelsAnswers(t *testing.T) {
 		if err != nil {
 			t.Fatal(err)
 		}
-		m := &model{patience, map[ID]deadlock.Transaction{}, map[ID][]ID{}, map[ID]bool{}}
+		m := newModel(patience)
 		for id := size - 1; id >= 0; id-- {
 			var holders []ID
 			for range 1 + rng.IntN(3) {
@@ -241,6 +311,64 @@ func TestBraidedLoopsGiveTheModelsAnswers(t *testing.T) {
 	for _, kind := range []string{"one victim", "several victims", "the waiter alone", "another alone"} {
 		if seen[kind] < 10 {
 			t.Errorf("%q came up only %d times", kind, seen[kind])
+		}
+	}
+}
+
+// The same braids with queues. Those that stay on record are tangled again and again, so that they use
+// up their patience. The IDs and Jobs would change order if they gained a sign.
+func TestBraidedQueuesGiveTheModelsAnswers(t *testing.T) {
+	rng := rand.New(rand.NewPCG(1, 2))
+	seen := map[string]int{}
+	for range 2000 {
+		patience, size := rng.Uint32N(4), 4+rng.IntN(8)
+		b, err := deadlock.New(patience)
+		if err != nil {
+			t.Fatal(err)
+		}
+		m := newModel(patience)
+		name := func(place int) ID { return ID(min(place, size)%size) << 60 }
+		for range 5 {
+			err = errors.Join(err, b.StopWaiting(0))
+			m.stopWaiting(0)
+			for place := size - 1; place >= 0; place-- {
+				id := name(place)
+				if _, isWaiting := m.reports[id]; !isWaiting && place > 0 || m.aborted[id] {
+					err = errors.Join(err, b.Finish(id))
+					m.finish(id)
+				} else if rng.IntN(3) == 0 {
+					continue
+				} else if rng.IntN(8) == 0 {
+					err = errors.Join(err, b.StopWaiting(id))
+					m.stopWaiting(id)
+				}
+
+				var lists [2][]ID
+				list := rng.IntN(2)
+				for range 1 + rng.IntN(4) {
+					lists[list] = append(lists[list], name(place+1+rng.IntN(4)))
+					list = pick(rng, list, list, list, 1-list)
+				}
+				waiter := deadlock.Transaction{ID: id, Job: pick[uint64](rng, 1, 2, 1<<63), Work: rng.Uint64N(8), Retries: rng.Uint32N(4)}
+				if rng.IntN(10) == 0 {
+					checkWait(t, b, m, waiter, lists[0])
+				} else {
+					seen[checkQueued(t, b, m, waiter, lists[0], lists[1])]++
+				}
+			}
+		}
+		if err != nil {
+			t.Fatal(err)
+		}
+		b.Close()
+	}
+
+	t.Log(seen)
+	for _, passes := range []string{"no pass", "one pass", "several passes"} {
+		for _, aborts := range []string{"no victim", "one victim", "several victims"} {
+			if kind := passes + ", " + aborts; seen[kind] < 10 {
+				t.Errorf("%q came up only %d times", kind, seen[kind])
+			}
 		}
 	}
 }
