@@ -27,8 +27,8 @@ type bank struct {
 	lastID   atomic.Uint64
 }
 
-func newBank(breaker *deadlock.Breaker, onAbort func(deadlock.Abort)) *bank {
-	b := &bank{locks: newLockTable(accounts, breaker, onAbort)}
+func newBank(breaker *deadlock.Breaker, onPass func(deadlock.Pass), onAbort func(deadlock.Abort)) *bank {
+	b := &bank{locks: newLockTable(accounts, breaker, onPass, onAbort)}
 	for range accounts {
 		b.balances = append(b.balances, openingBalance)
 	}
@@ -119,13 +119,16 @@ func main() {
 	must(err)
 	defer breaker.Close()
 
-	aborts := 0
-	b := newBank(breaker, func(abort deadlock.Abort) {
+	passes, aborts := 0, 0
+	b := newBank(breaker, func(pass deadlock.Pass) {
+		passes++
+		fmt.Println(pass)
+	}, func(abort deadlock.Abort) {
 		aborts++
 		fmt.Println(abort)
 	})
 	mostRetries := b.run(workers, jobsEach)
-	fmt.Printf("%d jobs committed after %d aborts. The unluckiest was retried %d times.\n",
-		workers*jobsEach, aborts, mostRetries)
+	fmt.Printf("%d jobs committed after %d passes and %d aborts. The unluckiest was retried %d times.\n",
+		workers*jobsEach, passes, aborts, mostRetries)
 	fmt.Println("Balances:", b.balances)
 }

@@ -1,6 +1,7 @@
 package main
 
 import (
+	"fmt"
 	"slices"
 	"testing"
 
@@ -11,24 +12,34 @@ import (
 func TestEveryJobCommits(t *testing.T) {
 	breaker := newBreaker(t, patience)
 	var b *bank
-	aborts := 0
-	b = newBank(breaker, func(abort deadlock.Abort) {
-		aborts++
-		if !slices.Contains(abort.Chain, abort.Victim) {
-			t.Errorf("%v: the victim is a bystander", abort)
+	checkChain := func(line fmt.Stringer, chosen deadlock.ID, chain []deadlock.ID) {
+		if !slices.Contains(chain, chosen) {
+			t.Errorf("%v: %d is a bystander", line, chosen)
 		}
-		for i, id := range abort.Chain {
-			next := abort.Chain[(i+1)%len(abort.Chain)]
+		for i, id := range chain {
+			next := chain[(i+1)%len(chain)]
 			if b.locks.victims[id] || !isStuckBehind(b.locks, id, next) {
-				t.Errorf("%v: %d is rolling back, or doesn't wait on %d", abort, id, next)
+				t.Errorf("%v: %d is rolling back, or doesn't wait on %d", line, id, next)
 			}
 		}
+	}
+	passes, aborts := 0, 0
+	b = newBank(breaker, func(pass deadlock.Pass) {
+		passes++
+		checkChain(pass, pass.Passer, pass.Chain)
+		passer := b.locks.pending[pass.Passer]
+		if holders, _ := b.locks.blockers(passer.account, passer.request); len(holders) > 0 {
+			t.Errorf("%v: the lock is held by %v", pass, holders)
+		}
+	}, func(abort deadlock.Abort) {
+		aborts++
+		checkChain(abort, abort.Victim, abort.Chain)
 	})
 	mostRetries := b.run(12, 50)
-	t.Logf("%d aborts, and at most %d for one job", aborts, mostRetries)
+	t.Logf("%d passes and %d aborts, and at most %d for one job", passes, aborts, mostRetries)
 
-	if aborts == 0 {
-		t.Error("the workload never deadlocked")
+	if passes == 0 || aborts == 0 {
+		t.Error("the workload should need both passes and aborts")
 	}
 	if err := b.audit(&deadlock.Transaction{Job: 1}, []int{0, 1, 2, 3, 4}); err != nil {
 		t.Error(err)

@@ -96,7 +96,7 @@ func TestUnluckyJobsCommitInAnEndlessCrowd(t *testing.T) {
 		t.Run(fmt.Sprint("patience ", patience), func(t *testing.T) {
 			r := &referee{t: t, patience: patience, running: map[deadlock.ID]*record{}}
 			breaker := newBreaker(t, patience)
-			b := newBank(breaker, r.onAbort)
+			b := newBank(breaker, func(deadlock.Pass) {}, r.onAbort)
 
 			var isOver atomic.Bool
 			var crowdGroup, unluckyGroup sync.WaitGroup
