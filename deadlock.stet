@@ -8,8 +8,10 @@ must not panic
 // The service makes each call under the mutex that guards all of its locks.
 must terminate
 
-import ./loops { is_loop }
-import ./passes
+part proofs/deadlock
+
+import ./loops { all_loops_have, is_loop }
+import ./passes { has_passer, is_passed }
 import ./policy { Policy }
 import ./victims
 import ./waits { WaitGraph }
@@ -51,9 +53,12 @@ pub type Breaker {
     if @graph.report(id) is some(report) { report.job != 0 }
   }
 
+  // Nobody is passed forever.
+  claim every id: Id { @graph.times_passed(id) <= @policy.patience }
+
 pub spec fn Breaker.patience(self) -> u32 { @policy.patience }
 
-// What was reported with a transaction's last wait, until it stops waiting or is aborted.
+// What was reported with a transaction's last wait, until it stops waiting, passes or is aborted.
 pub spec fn Breaker.report(self, id: Id) -> Transaction? { @graph.report(id) }
 
 pub spec fn Breaker.is_unfinished(self, id: Id) -> Bool {
@@ -64,7 +69,13 @@ pub spec fn Breaker.is_unfinished(self, id: Id) -> Bool {
 spec fn Breaker.remembers(self, id: Id) -> Bool {
   @graph.report(id) is not none
     or @aborted.has(id)
-    or any other: Id { @graph.waits(id, other) or @graph.waits(other, id) }
+    or @graph.times_passed(id) > 0
+    or any other: Id {
+      @graph.waits(id, other)
+        or @graph.waits(other, id)
+        or @graph.is_behind(id, other)
+        or @graph.is_behind(other, id)
+    }
 }
 
 // A job that has been retried `patience` times is protected, and from then on only loses to older
@@ -97,26 +108,7 @@ export fn Breaker.wait(edit self, waiter: Transaction, holders: [Id]) -> List<Ab
     victims.cost_no_more_than_one(reported, @policy, waiter.id, result)
   }
 
-  // It takes two to deadlock, so every victim loses to somebody.
-  claim if succeeds {
-    every abort in result {
-      any id in abort.chain { id != abort.victim }
-    }
-  }
-
-  // A job that has been retried enough only loses to others that have been too, and are older.
-  claim if succeeds {
-    every abort in result {
-      if reported.report(abort.victim) is some(victim) and victim.retries >= @policy.patience {
-        every id in abort.chain {
-          id == victim.id
-            or (reported.report(id) is some(other)
-              and other.retries >= @policy.patience
-              and (other.job, other.id) < (victim.job, victim.id))
-        }
-      }
-    }
-  }
+  claim if succeeds { victims.lose_to_rivals(reported, @policy, result) }
 
   // The victims' waits end, and no others do.
   claim if succeeds {
@@ -137,6 +129,23 @@ export fn Breaker.wait(edit self, waiter: Transaction, holders: [Id]) -> List<Ab
     }
   }
 
+  // All that it names are holders, and so are the victims. Nobody else's place or count changes.
+  claim if succeeds {
+    every a: Id, b: Id {
+      @graph.is_behind(a, b)
+        == ((old @graph).is_behind(a, b)
+          and a != waiter.id
+          and not @aborted.has(a)
+          and not @aborted.has(b))
+    }
+  }
+
+  claim if succeeds {
+    every id: Id {
+      @graph.times_passed(id) == if @aborted.has(id) { 0 } else { (old @graph).times_passed(id) }
+    }
+  }
+
   @check(waiter, holders, [])
 
   // There was no loop before this call, so any loop now goes through a new wait of the waiter's. A
@@ -149,19 +158,11 @@ export fn Breaker.wait(edit self, waiter: Transaction, holders: [Id]) -> List<Ab
 
   aborts = if adds_a_wait { victims.choose(@graph, @policy, waiter.id) } else { [] }
   spec tangled = @graph
+  prove all_loops_have(tangled, waiter.id) by { loops_are_new(old @graph, tangled, waiter.id) }
   prove every id: Id { not tangled.waits(id, id) } by { prove not is_loop(old @graph, [id]) }
-  abort_all(edit @graph, edit @aborted, aborts)
+  victims.abort_all(edit @graph, edit @aborted, aborts)
 
-  // A loop that was left would be new, so it would go through the waiter, yet have no victim.
-  prove every chain: List<Id> { not is_loop(@graph, chain) } by {
-    if is_loop(@graph, chain) {
-      prove is_loop(tangled, chain)
-      prove not is_loop(old @graph, chain)
-      prove chain.has(waiter.id)
-      prove every id in chain { not @aborted.has(id) }
-    }
-  }
-
+  proof no_loop_is_left(tangled, waiter.id, aborts, @graph)
   aborts
 }
 
@@ -170,21 +171,152 @@ export fn Breaker.wait(edit self, waiter: Transaction, holders: [Id]) -> List<Ab
 // once, and it has to be granted its lock before any other call.
 export fn Breaker.wait_queued(edit self, waiter: Transaction, holders: [Id], ahead: [Id]) -> Remedy
     fails Refusal {
+  // All that has been reported, including this wait, before anyone passes.
+  spec reported = with_queued_wait(old @graph, waiter, holders, ahead)
+  spec names_itself = holders.has(waiter.id) or ahead.has(waiter.id)
+
+  claim fails == ((old @aborted).has(waiter.id) or names_itself or waiter.job == 0)
+  claim if (old @aborted).has(waiter.id) { fails :already_aborted }
+  claim if fails :already_aborted { (old @aborted).has(waiter.id) }
+  claim if fails :waits_on_itself { names_itself }
+  claim if fails :no_job { not names_itself }
+  claim if fails { identical(self, old self) }
+  claim @policy == old @policy
+
+  claim if succeeds {
+    passes.are_in_turn(reported, @policy, waiter.id, result.passes)
+  }
+
+  claim if succeeds {
+    every id: Id { not passes.is_due(reported, @policy, result.passes, id) }
+  }
+
+  // No lock is given out that's held against the passer, or that a rival was just given.
+  claim if succeeds {
+    every pass in result.passes {
+      every id: Id {
+        if reported.waits(pass.passer, id) {
+          reported.is_behind(pass.passer, id)
+            and reported.report(id) is not none
+            and not has_passer(result.passes, id)
+        }
+      }
+    }
+  }
+
+  // The loops that are left are broken just as a plain wait's are.
+  claim if succeeds {
+    victims.are_all_needed(with_passes(reported, result.passes), waiter.id, result.aborts)
+  }
+
+  claim if succeeds {
+    victims.are_fair(with_passes(reported, result.passes), @policy, waiter.id, result.aborts)
+  }
+
+  claim if succeeds {
+    victims.cost_no_more_than_one(
+      with_passes(reported, result.passes),
+      @policy,
+      waiter.id,
+      result.aborts,
+    )
+  }
+
+  claim if succeeds { victims.lose_to_rivals(reported, @policy, result.aborts) }
+
+  // Nobody is aborted for a loop that a pass could have broken.
+  claim if succeeds {
+    every abort in result.aborts {
+      every id in abort.chain {
+        not passes.may_pass(with_passes(reported, result.passes), @policy, id)
+      }
+    }
+  }
+
+  // The passers' and the victims' waits end, and no others do. Only those that were passed gain
+  // any.
+  claim if succeeds {
+    every id: Id {
+      @aborted.has(id)
+        == ((old @aborted).has(id) or any abort in result.aborts { abort.victim == id })
+    }
+  }
+
+  claim if succeeds {
+    every id: Id {
+      @graph.report(id)
+        == if @aborted.has(id) or has_passer(result.passes, id) {
+          none
+        } else {
+          reported.report(id)
+        }
+    }
+  }
+
+  claim if succeeds {
+    every a: Id, b: Id {
+      @graph.waits(a, b)
+        == (@graph.report(a) is not none
+          and (reported.waits(a, b) or (has_passer(result.passes, b) and reported.is_behind(b, a))))
+    }
+  }
+
+  claim if succeeds {
+    every a: Id, b: Id {
+      @graph.is_behind(a, b)
+        == (reported.is_behind(a, b)
+          and @graph.report(a) is not none
+          and @graph.report(b) is not none)
+    }
+  }
+
+  claim if succeeds {
+    every id: Id {
+      @graph.times_passed(id)
+        == if @graph.report(id) is none {
+          0
+        } else {
+          (old @graph).times_passed(id) + if is_passed(reported, result.passes, id) { 1 } else { 0 }
+        }
+    }
+  }
+
   @check(waiter, holders, ahead)
 
   adds_a_wait = holders.any(id => not @graph.waits(waiter.id, id))
     or ahead.any(id => not @graph.waits(waiter.id, id))
   @graph.set_queued_waits(waiter, holders, ahead)
-  if not adds_a_wait { return Remedy {} }
+  spec tangled = @graph
+  prove all_loops_have(tangled, waiter.id) by { loops_are_new(old @graph, tangled, waiter.id) }
+  prove every chain: List<Id> { adds_a_wait or not is_loop(@graph, chain) } by {
+    prove not is_loop(old @graph, chain)
+  }
 
-  suspects = victims.suspects(@graph, waiter.id)
-  if suspects.is_empty() { return Remedy {} }
-
+  suspects = if adds_a_wait { victims.suspects(@graph, waiter.id) } else { Set() }
   granted = passes.choose(@graph, @policy, waiter.id, suspects)
+  prove every id: Id { not tangled.waits(id, id) } by { prove not is_loop(old @graph, [id]) }
+  proof passes.are_safe(tangled, @policy, waiter.id, granted)
   passed = passes.grant(edit @graph, granted)
-  aborts = victims.choose(@graph, @policy, waiter.id)
-  abort_all(edit @graph, edit @aborted, aborts)
+  spec rest = @graph
+  proof passes.leave_only_aborts(tangled, @policy, waiter.id, granted, rest)
+  prove every id: Id { not rest.waits(id, id) } by { prove not is_loop(old @graph, [id]) }
+
+  prove every chain: List<Id> { not (suspects.is_empty() and is_loop(rest, chain)) } by {
+    prove not (suspects.is_empty() and is_loop(tangled, chain))
+  }
+
+  aborts = if suspects.is_empty() { [] } else { victims.choose(@graph, @policy, waiter.id) }
+  prove every abort in aborts {
+    every id in abort.chain {
+      rest.report(id) is not none and rest.report(id) == tangled.report(id)
+    }
+  }
+
+  prove victims.lose_to_rivals(rest, @policy, aborts)
+  prove victims.lose_to_rivals(tangled, @policy, aborts)
+  victims.abort_all(edit @graph, edit @aborted, aborts)
   @graph.count_passed(passed)
+  proof no_loop_is_left(rest, waiter.id, aborts, @graph)
   Remedy { passes: granted, aborts }
 }
 
@@ -194,18 +326,28 @@ fn Breaker.check(self, waiter: Transaction, holders: [Id], ahead: [Id]) {
   if waiter.job == 0 { fail Refusal.no_job }
 }
 
-// Ends the victims' waits, and remembers them until they finish.
-fn abort_all(edit graph: WaitGraph, edit aborted: Set<Id>, aborts: [Abort]) {
-  for abort in aborts {
-    graph.remove_waiter(abort.victim)
-    aborted.add(abort.victim)
-  }
-}
-
 // Lets a claim speak of the graph as it is partway through `wait`.
 fn with_wait(graph: WaitGraph, waiter: Transaction, holders: [Id]) -> WaitGraph {
   var next = graph
   next.set_waits(waiter, holders)
+  next
+}
+
+// These two do the same for `wait_queued`.
+fn with_queued_wait(
+  graph: WaitGraph,
+  waiter: Transaction,
+  holders: [Id],
+  ahead: [Id],
+) -> WaitGraph {
+  var next = graph
+  next.set_queued_waits(waiter, holders, ahead)
+  next
+}
+
+fn with_passes(graph: WaitGraph, granted: [Pass]) -> WaitGraph {
+  var next = graph
+  _ = passes.grant(edit next, granted)
   next
 }
 
@@ -216,6 +358,14 @@ export fn Breaker.stop_waiting(edit self, id: Id) {
   claim @graph.report(id) is none
   claim every other: Id {
     other == id or @graph.report(other) == (old @graph).report(other)
+  }
+
+  claim every a: Id, b: Id {
+    @graph.is_behind(a, b) == ((old @graph).is_behind(a, b) and a != id and b != id)
+  }
+
+  claim every other: Id {
+    @graph.times_passed(other) == if other == id { 0 } else { (old @graph).times_passed(other) }
   }
 
   claim @aborted == old @aborted and @policy == old @policy
@@ -237,6 +387,14 @@ export fn Breaker.finish(edit self, id: Id) {
 
   claim every other: Id {
     @aborted.has(other) == ((old @aborted).has(other) and other != id)
+  }
+
+  claim every a: Id, b: Id {
+    @graph.is_behind(a, b) == ((old @graph).is_behind(a, b) and a != id and b != id)
+  }
+
+  claim every other: Id {
+    other == id or @graph.times_passed(other) == (old @graph).times_passed(other)
   }
 
   claim @policy == old @policy

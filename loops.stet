@@ -13,6 +13,13 @@ pub spec fn is_loop(graph: WaitGraph, chain: [Id]) -> Bool {
   chain.size > 0 and is_path(graph, chain) and graph.waits(chain[chain.size - 1], chain[0])
 }
 
+// As is the case after a wait, when there were no loops before it.
+pub spec fn all_loops_have(graph: WaitGraph, waiter: Id) -> Bool {
+  every chain: List<Id> {
+    if is_loop(graph, chain) { chain.has(waiter) }
+  }
+}
+
 // Lets a claim cover the chains that proofs build, which needn't fit in a List.
 pub spec data Route { ids: List<Id> }
 

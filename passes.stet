@@ -1,7 +1,10 @@
 // Chooses who passes in a queue when a wait closes one or more loops.
 
-import ./policy { Id, Policy }
-import ./routes { Routes }
+part proofs/passes
+
+import ./loops { all_loops_have, is_loop, is_path, search_reaches_all }
+import ./policy { Id, Policy, Transaction }
+import ./routes { Routes, never_repeats }
 import ./trail { Trail }
 import ./waits { WaitGraph }
 
@@ -13,32 +16,119 @@ pub data Pass {
   chain: List<Id>,
 }
 
+pub spec fn has_passer(passes: [Pass], id: Id) -> Bool {
+  any pass in passes { pass.passer == id }
+}
+
+// `id` is ahead of one of the passers.
+pub spec fn is_passed(graph: WaitGraph, passes: [Pass], id: Id) -> Bool {
+  any pass in passes { graph.is_behind(pass.passer, id) }
+}
+
+// `id` has no holder, and nobody ahead of it has used up their patience.
+pub spec fn may_pass(graph: WaitGraph, policy: Policy, id: Id) -> Bool {
+  every other: Id {
+    if graph.waits(id, other) {
+      graph.is_behind(id, other) and graph.times_passed(other) < policy.patience
+    }
+  }
+}
+
+// The same after some passes, each of which has become a holder for those behind and ahead of it.
+spec fn may_still_pass(graph: WaitGraph, policy: Policy, earlier: [Pass], id: Id) -> Bool {
+  may_pass(graph, policy, id) and every pass in earlier {
+    not graph.waits(id, pass.passer) and not graph.is_behind(pass.passer, id)
+  }
+}
+
+spec fn still_stands(graph: WaitGraph, earlier: [Pass], chain: [Id]) -> Bool {
+  is_loop(graph, chain) and every pass in earlier { not chain.has(pass.passer) }
+}
+
+// After some passes, `id` is in a loop and may pass.
+pub spec fn is_due(graph: WaitGraph, policy: Policy, earlier: [Pass], id: Id) -> Bool {
+  may_still_pass(graph, policy, earlier, id)
+    and any chain: List<Id> { still_stands(graph, earlier, chain) and chain.has(id) }
+}
+
+// The passer may pass, and has the lowest job and then id of all that are due. Its chain is a loop
+// through it that begins with `waiter` and names nobody twice.
+spec fn comes_next(
+  graph: WaitGraph,
+  policy: Policy,
+  waiter: Id,
+  earlier: [Pass],
+  pass: Pass,
+) -> Bool {
+  may_still_pass(graph, policy, earlier, pass.passer)
+    and still_stands(graph, earlier, pass.chain)
+    and pass.chain[0] == waiter
+    and pass.chain.has(pass.passer)
+    and pass.chain.all_distinct(id => id)
+    and every id: Id {
+      if is_due(graph, policy, earlier, id) {
+        graph.report(pass.passer) is some(first)
+          and graph.report(id) is some(other)
+          and (first.job, first.id) <= (other.job, other.id)
+      }
+    }
+}
+
+pub spec fn are_in_turn(graph: WaitGraph, policy: Policy, waiter: Id, passes: [Pass]) -> Bool {
+  every i in 0..passes.size { comes_next(graph, policy, waiter, passes[..i], passes[i]) }
+}
+
 // Returns the passes for the loops through `waiter`, in order. `suspects` has everyone in those
 // loops, with the nearest first.
 //
 // A pass only adds waits on its passer, which no longer waits. So it never puts anyone in a loop or
 // lets anyone pass, and each candidate only has to be looked at once.
 pub fn choose(graph: WaitGraph, policy: Policy, waiter: Id, suspects: Set<Id>) -> List<Pass> {
-  candidates = suspects
-    .filter_map(id => graph.report(id))
-    .filter(report => is_free_to_pass(graph, policy, report.id))
-    .sorted_by(report => (report.job, report.id))
+  proved require all_loops_have(graph, waiter)
+  proved require every chain: List<Id> {
+    if is_loop(graph, chain) {
+      every id in chain { suspects.has(id) }
+    }
+  }
+
+  claim are_in_turn(graph, policy, waiter, result)
+  claim every id: Id { not is_due(graph, policy, result, id) }
+
+  candidates = oldest_first(graph, policy, suspects)
+  prove every chain: List<Id> {
+    if is_loop(graph, chain) {
+      every id in chain { graph.report(id) is not none }
+    }
+  }
+
   if candidates.is_empty() { return [] }
 
   var ahead = Routes(graph, :ahead, leading_to(graph, waiter, suspects))
   var behind = Routes(graph, :behind, suspects)
   var passes = List<Pass>(), blocked = Set<Id>()
-  for candidate in candidates {
+  for at, candidate in candidates {
+    invariant ahead.direction == :ahead and ahead.are_real(graph)
+    invariant behind.direction == :behind and behind.are_real(graph)
+    invariant every pass in passes { not ahead.has(pass.passer) and not behind.has(pass.passer) }
+    invariant every chain: List<Id> {
+      if still_stands(graph, passes, chain) { ahead.has_all(chain) and behind.has_all(chain) }
+    }
+
+    invariant every id: Id {
+      blocked.has(id) == any pass in passes {
+        graph.waits(id, pass.passer) or graph.is_behind(pass.passer, id)
+      }
+    }
+
+    invariant are_in_turn(graph, policy, waiter, passes)
+    invariant every i in 0..at { not is_due(graph, policy, passes, candidates[i].id) }
+
     passer = candidate.id
     if blocked.has(passer) or not ahead.has(passer) or not behind.has(passer) { continue }
 
-    way_out: List<Id> = if passer == waiter {
-      []
-    } else {
-      [waiter] + behind.between(passer, waiter).reversed()
-    }
-
-    passes.push(Pass { passer, chain: way_out + [passer] + ahead.between(passer, waiter) })
+    pass = Pass { passer, chain: loop_through(graph, waiter, passer, ahead, behind) }
+    proof one_more(graph, policy, waiter, passes, pass)
+    passes.push(pass)
     ahead.remove(graph, passer)
     behind.remove(graph, passer)
 
@@ -50,21 +140,137 @@ pub fn choose(graph: WaitGraph, policy: Policy, waiter: Id, suspects: Set<Id>) -
   passes
 }
 
+// Returns the reports of those among `ids` that may pass, by job and then by id.
+fn oldest_first(graph: WaitGraph, policy: Policy, ids: Set<Id>) -> List<Transaction> {
+  claim every report in result {
+    graph.report(report.id) == report and may_pass(graph, policy, report.id)
+  }
+
+  claim every id: Id {
+    if ids.has(id) and may_pass(graph, policy, id) and graph.report(id) is some(report) {
+      result.has(report)
+    }
+  }
+
+  claim every j in 0..result.size {
+    every i in 0..j {
+      (result[i].job, result[i].id) <= (result[j].job, result[j].id)
+    }
+  }
+
+  ids
+    .filter_map(id => graph.report(id))
+    .filter(report => is_free_to_pass(graph, policy, report.id))
+    .sorted_by(report => (report.job, report.id))
+}
+
 fn is_free_to_pass(graph: WaitGraph, policy: Policy, id: Id) -> Bool {
+  claim result == may_pass(graph, policy, id)
+
   graph.holders_of(id)
     .all(other => graph.is_behind(id, other) and graph.times_passed(other) < policy.patience)
 }
 
 // Returns `waiter` and the suspects that lead to it, with the nearest first.
 fn leading_to(graph: WaitGraph, waiter: Id, suspects: Set<Id>) -> Set<Id> {
+  claim every chain: List<Id> {
+    if is_loop(graph, chain) and chain.has(waiter) and (every id in chain { suspects.has(id) }) {
+      every id in chain { result.has(id) }
+    }
+  }
+
   var trail = Trail(:behind)
   trail.grow(graph, suspects, waiter, 0)
+
+  // One that was missed could only wait on others that were missed, and so on round to the waiter.
+  prove every chain: List<Id> {
+    if is_loop(graph, chain) and chain.has(waiter) and (every id in chain { suspects.has(id) }) {
+      every id in chain { trail.has(id) }
+    }
+  } by {
+    if chain.first_where(each => not trail.has(each)) is some(missed) {
+      search_reaches_all(graph, chain, missed, each => not trail.has(each))
+    }
+  }
+
   trail.ids()
+}
+
+// Joins the route from `waiter` to `member` with the route back.
+fn loop_through(
+  graph: WaitGraph,
+  waiter: Id,
+  member: Id,
+  ahead: Routes,
+  behind: Routes,
+) -> List<Id> {
+  proved require all_loops_have(graph, waiter)
+  proved require ahead.direction == :ahead and ahead.are_real(graph) and ahead.has(member)
+  proved require behind.direction == :behind and behind.are_real(graph) and behind.has(member)
+
+  claim is_loop(graph, result) and result[0] == waiter and result.has(member)
+  claim result.all_distinct(id => id)
+  claim every id in result { ahead.has(id) or behind.has(id) }
+
+  var others = ahead.between(graph, member, waiter)
+  if member != waiter {
+    way_out = behind.between(graph, member, waiter).reversed()
+    prove is_path(graph, way_out) and is_path(graph, others)
+    others = way_out + [member] + others
+  }
+
+  prove is_path(graph, others) and not others.has(waiter)
+  proof never_repeats(graph, :ahead, waiter, others)
+  [waiter] + others
+}
+
+// The passers' waits have ended, those that were ahead of one wait on it, and it's a holder for
+// all.
+pub spec fn are_granted(before: WaitGraph, passes: [Pass], after: WaitGraph) -> Bool {
+  every a: Id, b: Id {
+    after.waits(a, b)
+      == (not has_passer(passes, a)
+        and (before.waits(a, b) or (has_passer(passes, b) and before.is_behind(b, a))))
+  }
+    and every a: Id, b: Id {
+      after.is_behind(a, b)
+        == (before.is_behind(a, b) and not has_passer(passes, a) and not has_passer(passes, b))
+    }
+    and every id: Id {
+      after.report(id) == if has_passer(passes, id) { none } else { before.report(id) }
+    }
+    and every id: Id {
+      after.times_passed(id) == if has_passer(passes, id) { 0 } else { before.times_passed(id) }
+    }
 }
 
 // Makes the passes, and returns those that were passed.
 pub fn grant(edit graph: WaitGraph, passes: [Pass]) -> Set<Id> {
+  claim are_granted(old graph, passes, graph)
+  claim every id: Id {
+    if not has_passer(passes, id) { result.has(id) == is_passed(old graph, passes, id) }
+  }
+
   var passed = Set<Id>()
-  for pass in passes { passed.extend(graph.let_pass(pass.passer)) }
+  for at, pass in passes {
+    invariant are_granted(old graph, passes[..at], graph)
+    invariant every id: Id {
+      if not has_passer(passes[..at], id) {
+        passed.has(id) == is_passed(old graph, passes[..at], id)
+      }
+    }
+
+    prove every id: Id {
+      has_passer(passes[..at + 1], id) == (has_passer(passes[..at], id) or id == pass.passer)
+    }
+
+    prove every id: Id {
+      is_passed(old graph, passes[..at + 1], id)
+        == (is_passed(old graph, passes[..at], id) or (old graph).is_behind(pass.passer, id))
+    }
+
+    passed.extend(graph.let_pass(pass.passer))
+  }
+
   passed
 }

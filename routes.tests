@@ -13,10 +13,10 @@ fn graph_of(rows: [(Id, List<Id>)]) -> WaitGraph {
 test "a route takes the nearest step that's left, until none is" {
   graph = graph_of([(0, [5]), (1, [0]), (2, [0]), (3, [2]), (4, [3, 1]), (5, [4])])
   var routes = Routes(graph, :ahead, Set.of([0, 1, 2, 3, 4, 5]))
-  expect routes.between(5, 0) == [4, 1] and routes.between(0, 0) == [5, 4, 1]
+  expect routes.between(graph, 5, 0) == [4, 1] and routes.between(graph, 0, 0) == [5, 4, 1]
 
   routes.remove(graph, 1)
-  expect routes.between(5, 0) == [4, 3, 2]
+  expect routes.between(graph, 5, 0) == [4, 3, 2]
 
   routes.remove(graph, 2)
   expect routes.members.is_empty()
@@ -26,7 +26,7 @@ test "a dead end has no route, and nor has one that's cut off" {
   graph = graph_of([(0, [1, 3]), (1, [2]), (2, [0]), (3, [0, 7]), (7, [8])])
   ids = Set.of([u64(0), 1, 2, 3, 7, 8])
   var ahead = Routes(graph, :ahead, ids), behind = Routes(graph, :behind, ids)
-  expect ahead.members == Set.of([0, 1, 2, 3]) and behind.between(8, 0) == [7, 3]
+  expect ahead.members == Set.of([0, 1, 2, 3]) and behind.between(graph, 8, 0) == [7, 3]
 
   ahead.remove(graph, 1)
   behind.remove(graph, 1)

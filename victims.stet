@@ -106,6 +106,24 @@ pub spec fn cost_no_more_than_one(
   }
 }
 
+// It takes two to deadlock, so every victim loses to somebody. One that has been retried enough
+// only loses to others that have been too, and are older.
+pub spec fn lose_to_rivals(graph: WaitGraph, policy: Policy, aborts: [Abort]) -> Bool {
+  every abort in aborts {
+    any id in abort.chain { id != abort.victim }
+  }
+    and every abort in aborts {
+      if graph.report(abort.victim) is some(victim) and victim.retries >= policy.patience {
+        every id in abort.chain {
+          id == victim.id
+            or (graph.report(id) is some(other)
+              and other.retries >= policy.patience
+              and (other.job, other.id) < (victim.job, victim.id))
+        }
+      }
+    }
+}
+
 // Returns the aborts that break every loop through `waiter`.
 pub fn choose(graph: WaitGraph, policy: Policy, waiter: Id) -> List<Abort> {
   claim are_all_needed(graph, waiter, result)
@@ -272,4 +290,47 @@ fn ranked(graph: WaitGraph, policy: Policy, ids: Set<Id>) -> List<Transaction> {
   }
 
   ids.filter_map(id => graph.report(id)).sorted_by(report => policy.rank(report))
+}
+
+pub spec fn has_victim(aborts: [Abort], id: Id) -> Bool {
+  any abort in aborts { abort.victim == id }
+}
+
+// The victims' waits have ended, and each is a holder for those that were behind it.
+pub spec fn are_ended(before: WaitGraph, aborts: [Abort], after: WaitGraph) -> Bool {
+  every a: Id, b: Id {
+    after.waits(a, b) == (before.waits(a, b) and not has_victim(aborts, a))
+  }
+    and every a: Id, b: Id {
+      after.is_behind(a, b)
+        == (before.is_behind(a, b) and not has_victim(aborts, a) and not has_victim(aborts, b))
+    }
+    and every id: Id {
+      after.report(id) == if has_victim(aborts, id) { none } else { before.report(id) }
+    }
+    and every id: Id {
+      after.times_passed(id) == if has_victim(aborts, id) { 0 } else { before.times_passed(id) }
+    }
+}
+
+// Ends the victims' waits, and remembers them until they finish.
+pub fn abort_all(edit graph: WaitGraph, edit aborted: Set<Id>, aborts: [Abort]) {
+  claim are_ended(old graph, aborts, graph)
+  claim every id: Id {
+    aborted.has(id) == ((old aborted).has(id) or has_victim(aborts, id))
+  }
+
+  for at, abort in aborts {
+    invariant are_ended(old graph, aborts[..at], graph)
+    invariant every id: Id {
+      aborted.has(id) == ((old aborted).has(id) or has_victim(aborts[..at], id))
+    }
+
+    prove every id: Id {
+      has_victim(aborts[..at + 1], id) == (has_victim(aborts[..at], id) or id == abort.victim)
+    }
+
+    graph.remove_waiter(abort.victim)
+    aborted.add(abort.victim)
+  }
 }

@@ -46,9 +46,19 @@ pub fn WaitGraph.new() -> WaitGraph {
 pub fn WaitGraph.waits(self, waiter: Id, holder: Id) -> Bool { @holders.has(waiter, holder) }
 
 // Whether `waiter` waits on `ahead` only for its turn in a queue. Any other wait is on a holder.
-pub fn WaitGraph.is_behind(self, waiter: Id, ahead: Id) -> Bool { @behind.has(ahead, waiter) }
+pub fn WaitGraph.is_behind(self, waiter: Id, ahead: Id) -> Bool {
+  claim if result {
+    @waits(waiter, ahead) and @report(waiter) is not none and @report(ahead) is not none
+  }
 
-pub fn WaitGraph.times_passed(self, id: Id) -> u32 { @passed.get(id) else 0 }
+  @behind.has(ahead, waiter)
+}
+
+pub fn WaitGraph.times_passed(self, id: Id) -> u32 {
+  claim if @report(id) is none { result == 0 }
+
+  @passed.get(id) else 0
+}
 
 // Returns all that `waiter` waits on, including those that are only ahead of it.
 pub fn WaitGraph.holders_of(self, waiter: Id) -> read Set<Id> {

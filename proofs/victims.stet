@@ -27,10 +27,6 @@ proof fn same_victims(
   subset_loses_no_more(graph, theirs, ours)
 }
 
-spec fn has_victim(aborts: [Abort], id: Id) -> Bool {
-  any abort in aborts { abort.victim == id }
-}
-
 // They have to abort somebody in our chain. Anyone but our victim would outrank it, and so by
 // induction be a victim of ours too, which would make this abort needless.
 proof fn is_shared(

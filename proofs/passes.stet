@@ -1,0 +1,97 @@
+// Shows what follows from making each pass in its turn.
+
+part of passes
+
+proof fn one_more(graph: WaitGraph, policy: Policy, waiter: Id, earlier: [Pass], pass: Pass) {
+  require are_in_turn(graph, policy, waiter, earlier),
+    comes_next(graph, policy, waiter, earlier, pass)
+
+  claim are_in_turn(graph, policy, waiter, earlier + [pass])
+  claim every id: Id {
+    if is_due(graph, policy, earlier + [pass], id) {
+      id != pass.passer and is_due(graph, policy, earlier, id)
+    }
+  }
+
+  prove every i in 0..=earlier.size { (earlier + [pass])[..i] == earlier[..i] }
+}
+
+// Every passer could pass from the start, and none of them was ahead of another.
+pub proof fn are_safe(graph: WaitGraph, policy: Policy, waiter: Id, passes: [Pass]) {
+  require are_in_turn(graph, policy, waiter, passes)
+
+  claim every pass in passes { may_pass(graph, policy, pass.passer) }
+  claim every pass in passes {
+    every other in passes {
+      pass.passer == other.passer or not graph.waits(pass.passer, other.passer)
+    }
+  }
+
+  prove every i in 0..passes.size {
+    may_still_pass(graph, policy, passes[..i], passes[i].passer)
+  } by {
+    prove comes_next(graph, policy, waiter, passes[..i], passes[i])
+  }
+
+  prove every i in 0..passes.size {
+    every j in 0..i {
+      not graph.waits(passes[i].passer, passes[j].passer)
+        and not graph.waits(passes[j].passer, passes[i].passer)
+    }
+  } by {
+    prove may_pass(graph, policy, passes[j].passer)
+    prove passes[..i][j] == passes[j]
+  }
+}
+
+// Once nobody is due, the loops that are left are old ones, and none of their members may pass.
+pub proof fn leave_only_aborts(
+  before: WaitGraph,
+  policy: Policy,
+  waiter: Id,
+  passes: [Pass],
+  after: WaitGraph,
+) {
+  require all_loops_have(before, waiter), are_granted(before, passes, after)
+  require every id: Id { not is_due(before, policy, passes, id) }
+
+  claim all_loops_have(after, waiter)
+  claim every chain: List<Id> {
+    if is_loop(after, chain) { is_loop(before, chain) }
+  }
+
+  claim every chain: List<Id> {
+    if is_loop(after, chain) {
+      every id in chain { not may_pass(after, policy, id) }
+    }
+  }
+
+  prove every chain: List<Id> {
+    if is_loop(after, chain) { still_stands(before, passes, chain) }
+  } by {
+    prove every id in chain { not has_passer(passes, id) }
+  }
+
+  prove every id: Id {
+    if not has_passer(passes, id) and may_pass(after, policy, id) {
+      may_still_pass(before, policy, passes, id)
+    }
+  } by {
+    prove every other: Id {
+      if before.waits(id, other) { after.waits(id, other) }
+    }
+
+    prove every pass in passes { not after.waits(id, pass.passer) }
+  }
+
+  prove every chain: List<Id> {
+    if is_loop(after, chain) {
+      every id in chain { not may_pass(after, policy, id) }
+    }
+  } by {
+    prove still_stands(before, passes, chain)
+    prove every id in chain {
+      not is_due(before, policy, passes, id) and not has_passer(passes, id)
+    }
+  }
+}
