@@ -3,11 +3,22 @@
 
 import ./deadlock { Breaker, Id, Transaction }
 
-pub type Call = wait(Transaction, List<Id>) | stop_waiting(Id) | finish(Id)
+pub type Call =
+  | wait(Transaction, List<Id>)
+  | wait_queued(Transaction, List<Id>, List<Id>)
+  | stop_waiting(Id)
+  | finish(Id)
+
+fn Call.waiter(self) -> Transaction? {
+  match self {
+    :wait(waiter, _) | :wait_queued(waiter, _, _) => waiter
+    :stop_waiting(_) | :finish(_) => none
+  }
+}
 
 // What's on record about a transaction once a call has been heard, before anyone is aborted.
 spec fn report_during(breaker: Breaker, call: Call, id: Id) -> Transaction? {
-  if call is :wait(waiter, _) and waiter.id == id { waiter } else { breaker.report(id) }
+  if call.waiter() is some(waiter) and waiter.id == id { waiter } else { breaker.report(id) }
 }
 
 // The transaction isn't protected, or somebody else's job is at least as old.
@@ -30,7 +41,7 @@ fn make(edit breaker: Breaker, call: Call) -> List<Id> {
 
   claim every id: Id {
     if breaker.is_unfinished(id) {
-      (old breaker).is_unfinished(id) or (call is :wait(waiter, _) and waiter.id == id)
+      (old breaker).is_unfinished(id) or (call.waiter() is some(waiter) and waiter.id == id)
     }
   }
 
@@ -38,26 +49,34 @@ fn make(edit breaker: Breaker, call: Call) -> List<Id> {
 
   claim every id in result { may_lose(old breaker, call, id) }
 
-  match call {
-    :wait(waiter, holders) => {
-      aborts = breaker.wait(waiter, holders) catch _ { return [] }
-      prove every abort in aborts {
-        every id in abort.chain { report_during(old breaker, call, id) is not none }
-      }
-
-      prove every abort in aborts { may_lose(old breaker, call, abort.victim) } by {
-        if abort.chain.first_where(id => id != abort.victim) is some(rival) {
-          prove may_lose(old breaker, call, abort.victim)
-        }
-      }
-
-      return aborts.map(abort => abort.victim)
+  aborts = match call {
+    :wait(waiter, holders) => breaker.wait(waiter, holders) catch _ { return [] }
+    :wait_queued(waiter, holders, ahead) => (breaker.wait_queued(
+      waiter, holders, ahead,
+    ).aborts) catch _ {
+      return []
     }
-    :stop_waiting(id) => breaker.stop_waiting(id)
-    :finish(id) => breaker.finish(id)
+    :stop_waiting(id) => {
+      breaker.stop_waiting(id)
+      return []
+    }
+    :finish(id) => {
+      breaker.finish(id)
+      return []
+    }
   }
 
-  []
+  prove every abort in aborts {
+    every id in abort.chain { report_during(old breaker, call, id) is not none }
+  }
+
+  prove every abort in aborts { may_lose(old breaker, call, abort.victim) } by {
+    if abort.chain.first_where(id => id != abort.victim) is some(rival) {
+      prove may_lose(old breaker, call, abort.victim)
+    }
+  }
+
+  aborts.map(abort => abort.victim)
 }
 
 // Whatever has happened, nothing is left once everyone that reported a wait has finished.
@@ -71,7 +90,7 @@ pub fn is_idle_after(patience: u32, calls: [Call]) -> Bool {
     }
 
     _ = make(edit breaker, call)
-    if call is :wait(waiter, _) { running.add(waiter.id) }
+    if call.waiter() is some(waiter) { running.add(waiter.id) }
     if call is :finish(id) { running.swap_remove(id) }
   }
 
@@ -87,7 +106,11 @@ pub fn is_idle_after(patience: u32, calls: [Call]) -> Bool {
 }
 
 // What can happen while the oldest job runs. It waits, is retried under a new id, or others call.
-pub type Event = wait(u64, List<Id>) | retry(Id) | other(Call)
+pub type Event =
+  | wait(u64, List<Id>)
+  | wait_queued(u64, List<Id>, List<Id>)
+  | retry(Id)
+  | other(Call)
 
 // The attempt is the only one of its job, and every other job that's waiting is younger.
 spec fn is_oldest(breaker: Breaker, attempt: Transaction) -> Bool {
@@ -117,13 +140,17 @@ pub fn losses_of_oldest(edit breaker: Breaker, first: Transaction, events: [Even
 
     call: Call = match event {
       :wait(work, holders) => :wait(Transaction { ..attempt, work }, holders)
+      :wait_queued(work, holders, ahead) =>
+        :wait_queued(Transaction { ..attempt, work }, holders, ahead)
       :retry(id) => {
         breaker.finish(attempt.id)
         breaker.finish(id)
         attempt.id = id
         continue
       }
-      :other(:wait(other, _)) if other.id == attempt.id or 0 < other.job <= attempt.job => continue
+      :other(other)
+        if other.waiter() is some(rival)
+          and (rival.id == attempt.id or 0 < rival.job <= attempt.job) => continue
       :other(other) => other
     }
 

@@ -85,7 +85,17 @@ pub fn Routes.new(graph: WaitGraph, direction: Direction, ids: Set<Id>) -> Route
 fn earliest_last(ids: Set<Id>, some_ids: Set<Id>) -> List<Id> {
   claim every id: Id { result.has(id) == (ids.has(id) and some_ids.has(id)) }
 
-  some_ids.filter_map(id => ids.position(id)).sorted().reversed().map(at => ids.key_at(at))
+  positions = some_ids.filter_map(id => ids.position(id))
+  spec unsorted = positions
+  latest_first = positions.sorted().reversed()
+  prove every at: Int { latest_first.has(at) == unsorted.has(at) }
+  prove every id: Id {
+    if some_ids.has(id) and ids.position(id) is some(at) {
+      latest_first.has(at) and ids.key_at(at) == id
+    }
+  }
+
+  latest_first.map(at => ids.key_at(at))
 }
 
 pub fn Routes.has(self, id: Id) -> Bool { @members.has(id) }

@@ -153,7 +153,20 @@ pub fn WaitGraph.set_queued_waits(edit self, waiter: Transaction, holders: [Id],
   claim every id: Id { @times_passed(id) == (old self).times_passed(id) }
 
   @set_waits(waiter, holders)
-  for id in ahead {
+  spec held = self
+  for at, id in ahead {
+    invariant identical(@reports, held.reports) and identical(@passed, held.passed)
+    invariant every a: Id, b: Id {
+      @holders.has(a, b) == (held.waits(a, b) or (a == waiter.id and ahead[..at].has(b)))
+    }
+
+    invariant every a: Id, b: Id { @holders.has(a, b) == @waiters.has(b, a) }
+    invariant every a: Id, b: Id {
+      @behind.has(b, a)
+        == (held.is_behind(a, b)
+          or (a == waiter.id and ahead[..at].has(b) and not held.waits(a, b) and @reports.has(b)))
+    }
+
     if @holders.has(waiter.id, id) { continue }
     @holders.add(waiter.id, id)
     @waiters.add(id, waiter.id)
@@ -228,7 +241,14 @@ pub fn WaitGraph.let_pass(edit self, passer: Id) -> List<Id> {
   }
 
   ahead = @holders_of(passer).keys().filter(id => @is_behind(passer, id))
-  for id in ahead {
+  prove every id: Id { ahead.has(id) == @is_behind(passer, id) }
+  for at, id in ahead {
+    invariant every a: Id, b: Id {
+      @holders.has(a, b) == ((old self).waits(a, b) or (b == passer and ahead[..at].has(a)))
+    }
+
+    invariant every a: Id, b: Id { @holders.has(a, b) == @waiters.has(b, a) }
+
     @holders.add(id, passer)
     @waiters.add(passer, id)
   }
