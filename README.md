@@ -1,8 +1,8 @@
 # deadlock
 
 A library for a Go database service. You tell it who waits on whom. When a wait closes a loop, that
-same call returns whom to abort, with the chain of waits for your log. Locks, rollback and retries
-stay with you. It's written in Stet, and called through cgo.
+same call returns whom to abort, or whom to let pass in a queue, with the chain of waits for your log.
+Locks, rollback and retries stay with you. It's written in Stet, and called through cgo.
 
 ## Build it, and run the demo
 
@@ -50,6 +50,7 @@ wait(deadlock.Transaction{ID: 2, Job: 2, Work: 90}, 1) // This closes the loop.
 | When a transaction | Call |
 |-|-|
 | blocks, or those that block it change | `Wait(transaction, holders...)`, with **all** that it now waits on |
+| does so in a queue where it could pass | `WaitQueued(transaction, holders, ahead)` instead, as [below](#passing-in-a-queue) |
 | gets its lock, or gives up waiting | `StopWaiting(id)` |
 | has committed or rolled back | `Finish(id)` |
 
@@ -59,22 +60,68 @@ wait(deadlock.Transaction{ID: 2, Job: 2, Work: 90}, 1) // This closes the loop.
   `StopWaiting` doesn't. If a transaction gives up its place in a queue, or releases a lock early, report
   again for those behind it before you let go of the mutex.
 - Roll back every victim, which may be the waiter itself, and then call `Finish` for it.
-- Grant each lock in the order that it was asked for, as the demo does, or newcomers can starve a job
-  that's never aborted. A waiter's holders then include the conflicting requests queued ahead of it.
+- Apart from passes, grant each lock in the order that it was asked for, as the demo does, or newcomers
+  can starve a job that's never aborted. A waiter then also waits on the conflicting requests queued
+  ahead of it. Give those to `WaitQueued` as `ahead`, or to `Wait` among the holders.
 - Give every transaction a `Job` other than 0, and a lower one to a job that began earlier. The ID of
   its first attempt will do, if your IDs rise and start above 0. Two may have the same `Job`, but that
   tie goes against the higher `ID`, so with one constant for all, a job can still lose forever.
 - On a retry, add one to `Retries` and **keep `Job` the same**. The library can't tell if a retry is
   given a different `Job`, and the promise that no job loses forever then doesn't hold.
 
-`Wait` refuses a wait with the first of these that applies. A refusal names no victim and changes
-nothing, so the transaction's earlier wait stays in force, with the work that was reported then.
+`Wait` and `WaitQueued` refuse a wait with the first of these that applies. A refusal names nobody and
+changes nothing, so the transaction's earlier wait stays in force, with the work that was reported then.
 
 | Error | When the waiter |
 |-|-|
 | `ErrAlreadyAborted` | is a victim, and you haven't called `Finish` for it |
-| `ErrWaitsOnItself` | is among its own holders |
+| `ErrWaitsOnItself` | is among its own holders, or those ahead of it |
 | `ErrNoJob` | has a `Job` of 0, even if it names no holders |
+
+## Passing in a queue
+A deadlock that runs through a queue can often be broken with no abort. Tell `WaitQueued` who *holds*
+the lock against the waiter, and who is only *ahead* of it with a conflicting request. It waits on
+both, in place of its earlier wait of either kind.
+
+```go
+queue := func(waiter deadlock.Transaction, holders, ahead []deadlock.ID) {
+	passes, aborts, err := breaker.WaitQueued(waiter, holders, ahead)
+	if err != nil {
+		log.Fatal(err)
+	}
+	for _, pass := range passes {
+		fmt.Println(pass) // Grant pass.Passer its lock here, before any other call.
+	}
+	for _, abort := range aborts {
+		fmt.Println(abort) // Roll abort.Victim back, and then call Finish for it.
+	}
+}
+
+queue(deadlock.Transaction{ID: 2, Job: 2}, []deadlock.ID{1}, nil) // A writer waits on the report 1.
+queue(deadlock.Transaction{ID: 3, Job: 3}, nil, []deadlock.ID{2}) // A reader queues behind it.
+queue(deadlock.Transaction{ID: 1, Job: 1}, []deadlock.ID{3}, nil) // The report needs the reader's row.
+
+// Output: let 3 pass to break 1 -> 3 -> 2 -> 1
+```
+
+**Report every lock that you grant to a waiter as the end of that wait, with `StopWaiting`,** even if
+it's about to wait for another. Reporting again keeps its place in the queue. So without that call it
+still counts as only ahead, and somebody could be let past it to a lock that it holds. A pass is the
+one grant that needs no report.
+
+- Anyone in both lists is a holder, and so is one that's named as ahead but has no wait on record.
+- One that was ahead becomes a holder when it stops waiting, passes or is aborted. Those behind it
+  needn't report again.
+- A waiter *may pass* if it has no holder left, and nobody ahead of it has used up their patience, by
+  being passed in `patience` earlier calls during their present wait. Several passes in one call count
+  once. Reporting again keeps the count, and the end of the wait clears it. Work, retries and
+  protection make no difference. With a `patience` of 0, nobody passes.
+- Of those that are in a loop and may pass, the one with the lowest `Job` does, and on a tie the lowest
+  `ID`. That repeats until nobody in a loop may pass, and any loops that are left get aborts. A pass
+  stands even if a later pass or abort would have broken its loop too.
+- **Grant each passer its lock before any other call.** Its wait has ended, and all that were ahead of it
+  now wait on it as a holder. They needn't report again, but one that does has to name it.
+- `Wait` never returns a pass. All that it names are holders, though its waiter can be passed.
 
 ## Who is aborted
 The one in the loop with the least work. A tie goes against the one with fewer retries, then the
@@ -93,9 +140,14 @@ Some other *group* of victims could still be cheaper, and that isn't looked for.
 
 ## What's proved, and what's tested
 Proved of the Stet code, for any sequence of calls:
-- Every chain is a loop of waits that are in force. It begins with the waiter, has its victim in
-  it, and names nobody twice.
+- Every chain is a loop of waits that are in force, once the earlier passes have been made. It begins
+  with the waiter, has its victim or passer in it, and names nobody twice.
 - No loop is left after any call.
+- The passes are exactly those that the rules above give, in that order. So a passer has no holder
+  left, and wasn't queued behind another passer of the same call.
+- Each wait's count goes up by one in just the calls that pass it, and never exceeds `patience`.
+- A queued wait aborts nobody for a loop that has a member who may pass. The rules for aborts in this
+  list hold for the loops that its passes leave.
 - No victim's chain has another victim in it, so no abort is needless.
 - One goes in place of several exactly when the rule above says so. Otherwise each victim is the
   cheapest in its chain.
@@ -106,9 +158,10 @@ Proved of the Stet code, for any sequence of calls:
   run, with any younger newcomers, and any that leave `Job` out.
 - No wait is ever on record without a `Job`.
 - A wait is refused exactly when the table of errors says so, and with the first that applies.
-- Each call starts and ends just the waits that it should, and a refused one changes nothing.
+- Each call starts and ends just the waits that it should, and makes holders of just those that it
+  should. A refused one changes nothing.
 - `Finish` leaves no record of the transaction, and `IsIdle` is true exactly when there's no record
-  of anyone. So it's true once all that called `Wait` have finished.
+  of anyone. So it's true once all that reported a wait have finished.
 - Every call ends, and none panics, unless memory runs out.
 
 The proofs are about the waits that you report, and can't tell whether those match your locks. They
@@ -116,8 +169,8 @@ stop at the Stet source, so they don't cover the generated library or cgo. They 
 but not how soon. The rules about whole runs are in [proved.stet](proved.stet).
 
 Only tested:
-- How fast calls are, compared with recording their waits, and that the memory of ended waits is used
-  again.
+- How fast calls are, compared with recording their waits or with aborting, and that the memory of
+  ended waits is used again.
 - The Go wrapper, including calls from many goroutines at once. If memory runs out, it returns
   `ErrLost` from then on. Both in Stet and through Go, long runs at several values of `patience` are
   compared with a model that lists all the loops.
@@ -128,7 +181,9 @@ Only tested:
 ## Speed
 If `Wait` names a new holder, and anyone waits on the waiter, it searches all the waits ahead of it.
 That takes time roughly in proportion to the waits that it meets and the chains that it returns,
-however many victims there are. A chain isn't always the shortest loop through its victim.
+however many victims there are. The same goes for `WaitQueued` and its passes. A pass also begins a
+wait for each one that it ends, so it takes one to four times as long as an abort in the same place. A
+chain isn't always the shortest loop through its victim or passer.
 
 | On one test machine | Time |
 |-|-|

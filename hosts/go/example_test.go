@@ -34,3 +34,30 @@ func Example() {
 
 	// Output: abort 1 to break 2 -> 1 -> 2
 }
+
+func ExampleBreaker_WaitQueued() {
+	breaker, err := deadlock.New(3) // A wait can be passed in 3 calls.
+	if err != nil {
+		log.Fatal(err)
+	}
+	defer breaker.Close()
+
+	queue := func(waiter deadlock.Transaction, holders, ahead []deadlock.ID) {
+		passes, aborts, err := breaker.WaitQueued(waiter, holders, ahead)
+		if err != nil {
+			log.Fatal(err)
+		}
+		for _, pass := range passes {
+			fmt.Println(pass) // Grant pass.Passer its lock here, before any other call.
+		}
+		for _, abort := range aborts {
+			fmt.Println(abort) // Roll abort.Victim back, and then call Finish for it.
+		}
+	}
+
+	queue(deadlock.Transaction{ID: 2, Job: 2}, []deadlock.ID{1}, nil) // A writer waits on the report 1.
+	queue(deadlock.Transaction{ID: 3, Job: 3}, nil, []deadlock.ID{2}) // A reader queues behind it.
+	queue(deadlock.Transaction{ID: 1, Job: 1}, []deadlock.ID{3}, nil) // The report needs the reader's row.
+
+	// Output: let 3 pass to break 1 -> 3 -> 2 -> 1
+}
