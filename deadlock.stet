@@ -233,8 +233,7 @@ export fn Breaker.wait_queued(edit self, waiter: Transaction, holders: [Id], ahe
     }
   }
 
-  // The passers' and the victims' waits end, and no others do. Only those that were passed gain
-  // any.
+  // The passers' and the victims' waits end, and no others do. Only the passed gain any.
   claim if succeeds {
     every id: Id {
       @aborted.has(id)
@@ -283,6 +282,7 @@ export fn Breaker.wait_queued(edit self, waiter: Transaction, holders: [Id], ahe
 
   @check(waiter, holders, ahead)
 
+  // As in `wait`, only a new wait can close a loop. Whether it's on a holder makes no difference.
   adds_a_wait = holders.any(id => not @graph.waits(waiter.id, id))
     or ahead.any(id => not @graph.waits(waiter.id, id))
   @graph.set_queued_waits(waiter, holders, ahead)

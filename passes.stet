@@ -2,7 +2,7 @@
 
 part proofs/passes
 
-import ./loops { all_loops_have, is_loop, is_path, search_reaches_all }
+import ./loops { all_loops_have, is_loop, search_reaches_all }
 import ./policy { Id, Policy, Transaction }
 import ./routes { Routes, never_repeats }
 import ./trail { Trail }
@@ -215,11 +215,9 @@ fn loop_through(
   var others = ahead.between(graph, member, waiter)
   if member != waiter {
     way_out = behind.between(graph, member, waiter).reversed()
-    prove is_path(graph, way_out) and is_path(graph, others)
     others = way_out + [member] + others
   }
 
-  prove is_path(graph, others) and not others.has(waiter)
   proof never_repeats(graph, :ahead, waiter, others)
   [waiter] + others
 }
@@ -262,11 +260,6 @@ pub fn grant(edit graph: WaitGraph, passes: [Pass]) -> Set<Id> {
 
     prove every id: Id {
       has_passer(passes[..at + 1], id) == (has_passer(passes[..at], id) or id == pass.passer)
-    }
-
-    prove every id: Id {
-      is_passed(old graph, passes[..at + 1], id)
-        == (is_passed(old graph, passes[..at], id) or (old graph).is_behind(pass.passer, id))
     }
 
     passed.extend(graph.let_pass(pass.passer))

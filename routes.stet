@@ -2,7 +2,7 @@
 
 part proofs/routes
 
-import ./loops { all_loops_have, is_loop, is_waited_on }
+import ./loops { all_loops_have, is_loop }
 import ./policy { Id }
 import ./trail { Direction, is_step, steps }
 import ./waits { WaitGraph }
@@ -63,10 +63,6 @@ pub fn Routes.new(graph: WaitGraph, direction: Direction, ids: Set<Id>) -> Route
 
   var choices = Map<Id, List<Id>>()
   for id in ids {
-    invariant every done: Id {
-      if ids.has(done) and not _rest.has(done) { choices.has(done) }
-    }
-
     invariant every from: Id, to: Id {
       if choices.get(from) is some(list) {
         list.has(to) == (ids.has(to) and is_step(graph, direction, from, to))
@@ -180,13 +176,6 @@ fn find_step(edit choices: List<Id>, members: Set<Id>) -> Bool {
 
   while choices.last() is some(id) {
     decreases choices.size
-    invariant every other: Id {
-      if choices.has(other) {
-        (old choices).has(other)
-      } else {
-        not (members.has(other) and (old choices).has(other))
-      }
-    }
 
     if members.has(id) { return true }
     choices.truncate(choices.size - 1)

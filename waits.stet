@@ -155,7 +155,6 @@ pub fn WaitGraph.set_queued_waits(edit self, waiter: Transaction, holders: [Id],
   @set_waits(waiter, holders)
   spec held = self
   for at, id in ahead {
-    invariant identical(@reports, held.reports) and identical(@passed, held.passed)
     invariant every a: Id, b: Id {
       @holders.has(a, b) == (held.waits(a, b) or (a == waiter.id and ahead[..at].has(b)))
     }

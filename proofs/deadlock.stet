@@ -9,12 +9,6 @@ proof fn loops_are_new(before: WaitGraph, after: WaitGraph, waiter: Id) {
   }
 
   claim all_loops_have(after, waiter)
-
-  prove every chain: List<Id> {
-    if is_loop(after, chain) { chain.has(waiter) }
-  } by {
-    prove not is_loop(before, chain)
-  }
 }
 
 // A loop that was left would go through the waiter, yet have no victim.
@@ -26,13 +20,5 @@ proof fn no_loop_is_left(before: WaitGraph, waiter: Id, aborts: [Abort], after: 
     }
   }
 
-  claim every chain: List<Id> { not is_loop(after, chain) } by {
-    if is_loop(after, chain) {
-      prove is_loop(before, chain)
-      prove chain.has(waiter)
-      prove every id in chain {
-        every abort in aborts { abort.victim != id }
-      }
-    }
-  }
+  claim every chain: List<Id> { not is_loop(after, chain) }
 }

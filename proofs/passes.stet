@@ -12,8 +12,6 @@ proof fn one_more(graph: WaitGraph, policy: Policy, waiter: Id, earlier: [Pass],
       id != pass.passer and is_due(graph, policy, earlier, id)
     }
   }
-
-  prove every i in 0..=earlier.size { (earlier + [pass])[..i] == earlier[..i] }
 }
 
 // Every passer could pass from the start, and none of them was ahead of another.
@@ -25,22 +23,6 @@ pub proof fn are_safe(graph: WaitGraph, policy: Policy, waiter: Id, passes: [Pas
     every other in passes {
       pass.passer == other.passer or not graph.waits(pass.passer, other.passer)
     }
-  }
-
-  prove every i in 0..passes.size {
-    may_still_pass(graph, policy, passes[..i], passes[i].passer)
-  } by {
-    prove comes_next(graph, policy, waiter, passes[..i], passes[i])
-  }
-
-  prove every i in 0..passes.size {
-    every j in 0..i {
-      not graph.waits(passes[i].passer, passes[j].passer)
-        and not graph.waits(passes[j].passer, passes[i].passer)
-    }
-  } by {
-    prove may_pass(graph, policy, passes[j].passer)
-    prove passes[..i][j] == passes[j]
   }
 }
 
@@ -75,23 +57,6 @@ pub proof fn leave_only_aborts(
   prove every id: Id {
     if not has_passer(passes, id) and may_pass(after, policy, id) {
       may_still_pass(before, policy, passes, id)
-    }
-  } by {
-    prove every other: Id {
-      if before.waits(id, other) { after.waits(id, other) }
-    }
-
-    prove every pass in passes { not after.waits(id, pass.passer) }
-  }
-
-  prove every chain: List<Id> {
-    if is_loop(after, chain) {
-      every id in chain { not may_pass(after, policy, id) }
-    }
-  } by {
-    prove still_stands(before, passes, chain)
-    prove every id in chain {
-      not is_due(before, policy, passes, id) and not has_passer(passes, id)
     }
   }
 }

@@ -6,10 +6,6 @@ proof fn steps_within(graph: WaitGraph, direction: Direction, chain: [Id], membe
   require is_loop(graph, chain), chain.has(member)
 
   claim any id in chain { is_step(graph, direction, member, id) }
-
-  is_waited_on(graph, chain, member)
-  at = chain.find(member) else return
-  prove graph.waits(member, chain[if at + 1 == chain.size { 0 } else { at + 1 }])
 }
 
 // Between two visits to the same transaction there would be a loop without the waiter.
