@@ -191,3 +191,4 @@ chain isn't always the shortest loop through its victim or passer.
 | Joining a queue of 2,000 writers, which is 2 million waits, while being waited on | 13 ms |
 | Breaking a loop of 200,000 transactions | 0.15 s |
 | Aborting 1,000 readers that are queued behind 1,000 writers | 0.15 s |
+| Letting those readers pass instead, which begins a million waits | about 2.5 times that |

@@ -11,6 +11,9 @@ pub type WaitGraph {
 
   // The part of `waiters` that's only a place in a queue. A search follows these like any other
   // wait.
+  //
+  // This and `passed` are tested for being empty before a removal, so that plain waits stay as
+  // fast.
   behind: Relation,
 
   // In how many calls each present wait has been passed, if it has been.
@@ -189,8 +192,8 @@ pub fn WaitGraph.remove_waiter(edit self, waiter: Id) {
   }
 
   @clear_waits(waiter)
-  _ = @behind.remove_all(waiter)
-  @passed.swap_remove(waiter)
+  if not @behind.is_empty() { _ = @behind.remove_all(waiter) }
+  if not @passed.is_empty() { @passed.swap_remove(waiter) }
   @reports.swap_remove(waiter)
 }
 
@@ -214,7 +217,7 @@ fn WaitGraph.clear_waits(edit self, waiter: Id) {
     }
 
     @waiters.remove(holder, waiter)
-    @behind.remove(holder, waiter)
+    if not @behind.is_empty() { @behind.remove(holder, waiter) }
   }
 }
 
@@ -283,7 +286,7 @@ pub fn WaitGraph.remove_holder(edit self, holder: Id) {
   claim every id: Id { @report(id) == (old self).report(id) }
   claim every id: Id { @times_passed(id) == (old self).times_passed(id) }
 
-  _ = @behind.remove_all(holder)
+  if not @behind.is_empty() { _ = @behind.remove_all(holder) }
   waiters = @waiters.remove_all(holder)
   for waiter in waiters {
     invariant every a: Id, b: Id {
