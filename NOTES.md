@@ -1,15 +1,23 @@
 # Notes
 
+## Open question
+Should a background job lose even once its retries protect it? The ticket says that a background
+transaction is aborted before an ordinary one, and doesn't mention protection. Taken that far, a report
+that keeps meeting transfers would never finish, against SPEC.md and rule 5. So rule 5 wins there: a
+protected job is treated the same with or without the mark, and a transfer can lose to a protected report.
+
 ## Rules that must always hold
 1. Only a transaction that's really in a deadlock is aborted, and the chain in the log is a loop of
    waits that were reported, or began with a pass, and haven't ended, which names nobody twice.
 2. After the named passes and aborts no loop remains, even if one wait closed several.
 3. Nobody is aborted needlessly: each victim's loop would have outlasted all the other aborts.
-4. The cheapest transaction in a loop goes, unless its retries protect it. The cheapest unprotected one
-   that's in all of a wait's loops goes alone whenever that replaces several and loses no more work.
-5. No job loses forever: after a set number of retries, it only loses to older jobs. So patience
-   limits a job's losses only once it's the oldest. This relies on the `Job` that the service gives,
-   as README.md says.
+4. Of those in a loop that their retries don't protect, a background one goes before an ordinary one,
+   and of two of the same kind, the cheaper. The first in that order that's in all of a wait's loops
+   goes alone whenever that replaces several and loses no more work. If they're all background, it has
+   to be too. Otherwise only the ordinary ones' work counts.
+5. No job loses forever, background or not: after a set number of retries, it only loses to older jobs.
+   So patience limits a job's losses only once it's the oldest. This relies on the `Job` that the
+   service gives, as README.md says.
 6. A wait counts from when it's reported, or a pass begins it, until it ends, and neither longer nor
    shorter.
 7. Every call ends, since the service makes it under the mutex that guards all of its locks.
@@ -20,11 +28,13 @@
     lock that the reports show to be held against it. Its chain is a loop that stood just before it.
 12. Nobody is passed forever: one wait is passed in at most as many calls as the patience.
 13. A queued wait aborts nobody for a loop that has a member who may pass.
+14. How much work a background transaction has done never decides whether a wait aborts an ordinary one.
+15. If nothing is marked as background, the mark's rules change no answer.
 
 ## Other rules
 - A retry is recognized by `Job`, which is required. Any number but 0 will do, and two transactions
   may have the same one.
-- A group of victims needn't be the cheapest possible group. It's the cheapest of each loop, or else
+- A group of victims needn't be the cheapest possible group. It's the first to go of each loop, or else
   one transaction that's in all of them, as rule 4 says.
 - A transaction waits for all of its holders, as it does for a lock. A wait for any one of several,
   as on a pool of connections, mustn't be reported.
