@@ -16,6 +16,9 @@ pub data Transaction {
 
   // How often the job has been aborted before.
   retries: u32 = 0,
+
+  // Nobody is waiting for its result, so it's aborted before an ordinary one, until it's protected.
+  is_background: Bool = false,
 }
 
 // A job is protected once it has been retried `patience` times.
@@ -26,14 +29,15 @@ pub fn Policy.protects(self, transaction: Transaction) -> Bool { transaction.ret
 // Of two transactions, the one with the lower rank is aborted.
 //
 // Among protected jobs only age counts. Work starts over and retries grow with each loss, so
-// ranking by either could let two jobs take turns to abort each other forever.
-pub fn Policy.rank(self, transaction: Transaction) -> (Bool, u64, u32, u64, u64) {
-  Transaction { id, job, work, retries } = transaction
+// ranking by either could let two jobs take turns to abort each other forever. Ranking by the mark
+// would let a stream of ordinary jobs abort a background one forever.
+pub fn Policy.rank(self, transaction: Transaction) -> (u8, u64, u32, u64, u64) {
+  Transaction { id, job, work, retries, is_background } = transaction
   (job_age, id_age) = (u64.max_value() - job, u64.max_value() - id)
   if @protects(transaction) {
-    (true, 0, 0, job_age, id_age)
+    (2, 0, 0, job_age, id_age)
   } else {
-    (false, work, retries, job_age, id_age)
+    (if is_background { 0 } else { 1 }, work, retries, job_age, id_age)
   }
 }
 
@@ -42,6 +46,7 @@ pub spec fn Policy.loses_to(self, a: Transaction, b: Transaction) -> Bool {
   is_younger = a.job > b.job or (a.job == b.job and a.id > b.id)
   if a.retries >= @patience { return b.retries >= @patience and is_younger }
   if b.retries >= @patience { return true }
+  if a.is_background != b.is_background { return a.is_background }
   if a.work != b.work { return a.work < b.work }
   if a.retries != b.retries { return a.retries < b.retries }
   is_younger

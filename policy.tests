@@ -34,3 +34,28 @@ test "of two protected jobs the younger goes, whatever their work and retries" {
 test "with no patience, the younger job always goes" {
   expect loser(working(1, 0), working(2, 100), patience: 0) == 2
 }
+
+fn marked(transaction: Transaction, is_background: Bool = true) -> Transaction {
+  Transaction { ..transaction, is_background }
+}
+
+test "a background one goes before an ordinary one, whatever their work, retries and age" {
+  expect loser(marked(working(1, u64.max_value(), retries: 2)), working(2, 0)) == 1
+}
+
+test "two background ones are in the same order as two ordinary ones" (
+  a: Transaction,
+  b: Transaction,
+  patience: u32,
+) {
+  policy = Policy { patience }
+  expect (policy.rank(marked(a)) < policy.rank(marked(b)))
+    == (policy.rank(marked(a, false)) < policy.rank(marked(b, false)))
+}
+
+test "a protected background job outlasts an unprotected one of any age, and any younger one" {
+  report = Transaction { id: 5, job: 5, work: 0, retries: 3, is_background: true }
+  expect loser(report, Transaction { id: 1, job: each(u64(1), 9), work: 99, retries: 2 }) == 1
+  expect loser(report, Transaction { id: 1, job: 9, work: 99, retries: 3 }) == 1
+  expect loser(report, Transaction { id: 1, job: 1, work: 0, retries: 3 }) == 5
+}

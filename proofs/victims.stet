@@ -49,10 +49,11 @@ proof fn is_shared(
 
 // Packs a transaction's rank into one number, which gets smaller as the rank rises.
 spec fn distance_from_top(policy: Policy, report: Transaction?) -> Int {
-  Transaction { id, job, work, retries } = report else return 0
+  Transaction { id, job, work, retries, is_background } = report else return 0
   youth = job * (1 << 64) + id
   if retries >= policy.patience { return youth }
-  cheapness = ((1 << 64) - work) * (1 << 32) - retries
+  ceiling = if is_background { 1 << 65 } else { 1 << 64 }
+  cheapness = (ceiling - work) * (1 << 32) - retries
   cheapness * (1 << 128) + youth
 }
 

@@ -31,6 +31,7 @@ fn Model.loops(self) -> List<List<Id>> { @reports.keys().flat_map(id => @loops_f
 fn Model.is_cheaper(self, first: Id, second: Id) -> Bool {
   (a, b) = (@reports[first], @reports[second])
   match (a.retries >= @patience, b.retries >= @patience) {
+    (false, false) if a.is_background != b.is_background => a.is_background
     (false, false) => (a.work, a.retries, b.job, b.id) < (b.work, b.retries, a.job, a.id)
     (false, true) => true
     (true, false) => false

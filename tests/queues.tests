@@ -1,23 +1,7 @@
 // Worked cases of queued waits, with each answer written as its log lines.
 
 import deadlock { Breaker, Id, Transaction }
-
-fn working(id: Id, work: u64) -> Transaction { Transaction { id, job: id, work } }
-
-fn line(action: Str, chain: [Id]) -> Text {
-  path = (chain + [chain[0]]).map(id => "{id}").join(" -> ")
-  "{action} to break {path}"
-}
-
-fn queued(edit breaker: Breaker, waiter: Transaction, holders: [Id], ahead: [Id]) -> List<Text> {
-  remedy = breaker.wait_queued(waiter, holders, ahead)
-  remedy.passes.map(pass => line("let {pass.passer} pass", pass.chain))
-    + remedy.aborts.map(abort => line("abort {abort.victim}", abort.chain))
-}
-
-fn plain(edit breaker: Breaker, waiter: Transaction, holders: [Id]) -> List<Text> {
-  breaker.wait(waiter, holders).map(abort => line("abort {abort.victim}", abort.chain))
-}
+import ./helpers { plain, queued, working }
 
 // The writer 2 waits on the holder 1, and the reader 3 is queued behind the writer.
 fn opening(patience: u32 = 3) -> Breaker {

@@ -1,0 +1,78 @@
+// Worked cases of background transactions, with each answer written as its log lines.
+
+import deadlock { Breaker, Id, Transaction }
+import ./helpers { plain, queued, working }
+
+fn background(id: Id, work: u64) -> Transaction {
+  Transaction { ..working(id, work), is_background: true }
+}
+
+// Reports some plain waits to a new breaker, and returns the answer to the last.
+fn answer_to(waits: [(Transaction, List<Id>)]) -> List<Text> {
+  var breaker = Breaker(3), answer = List<Text>()
+  for (waiter, holders) in waits {
+    expect answer.is_empty()
+    answer = plain(edit breaker, waiter, holders)
+  }
+
+  answer.sorted()
+}
+
+test "a costly report goes before a cheap transfer, whichever closes the loop" {
+  (report, transfer) = (background(1, 900), working(2, 1))
+  expect answer_to([(report, [2]), (transfer, [1])]) == ["abort 1 to break 2 -> 1 -> 2"]
+  expect answer_to([(transfer, [1]), (report, [2])]) == ["abort 1 to break 1 -> 2 -> 1"]
+  expect answer_to([(working(1, 900), [2]), (transfer, [1])]) == ["abort 2 to break 2 -> 1 -> 2"]
+}
+
+test "of two reports the cheaper goes, and on a tie the younger" {
+  (work, victim) = each((u64(70), 1), (u64(30), 2))
+  expect answer_to([(background(1, 30), [2]), (background(2, work), [3]), (working(3, 5), [1])])
+    == ["abort {victim} to break 3 -> 1 -> 2 -> 3"]
+}
+
+test "a report that's only a bystander is left alone" {
+  expect answer_to([(background(3, 0), [1]), (working(1, 40), [2]), (working(2, 90), [1])])
+    == ["abort 1 to break 2 -> 1 -> 2"]
+}
+
+test "the mark comes from the latest report" {
+  (marked, unmarked, transfer) = (background(1, 900), working(1, 900), working(2, 1))
+  expect answer_to([(marked, [2]), (unmarked, [2]), (transfer, [1])])
+    == ["abort 2 to break 2 -> 1 -> 2"]
+  expect answer_to([(unmarked, [2]), (marked, [2]), (transfer, [1])])
+    == ["abort 1 to break 2 -> 1 -> 2"]
+}
+
+test "a refused report leaves the mark as it was" {
+  var breaker = Breaker(3)
+  expect plain(edit breaker, background(1, 900), [2]).is_empty()
+  expect breaker.wait(Transaction { ..working(1, 900), job: 0 }, [2]) fails :no_job
+  expect plain(edit breaker, working(2, 1), [1]) == ["abort 1 to break 2 -> 1 -> 2"]
+}
+
+test "a report passes if it may, and is aborted if it has a holder" {
+  var breaker = Breaker(3)
+  has_holder = each(false, true)
+  holders: List<Id> = if has_holder { [9] } else { [] }
+  expect queued(edit breaker, working(2, 0), [1], []).is_empty()
+  expect queued(edit breaker, background(3, 50), holders, [2]).is_empty()
+  action = if has_holder { "abort 3" } else { "let 3 pass" }
+  expect queued(edit breaker, working(1, 40), [3], []) == ["{action} to break 1 -> 3 -> 2 -> 1"]
+}
+
+test "a report that meets a new transfer every time only loses until it's protected" {
+  var breaker = Breaker(3), report = background(1, 900)
+  transfer_retries = each(u32(0), 3)
+  for id in u64(2)..50 {
+    expect breaker.wait(report, [id]).is_empty()
+    [abort] = breaker.wait(Transaction { ..working(id, 1), retries: transfer_retries }, [1])
+      else panic("one loop has one victim")
+
+    if abort.victim == 1 { report.retries += 1 }
+    breaker.finish(1)
+    breaker.finish(id)
+  }
+
+  expect report.retries == 3
+}
