@@ -65,8 +65,32 @@ spec fn work_of(graph: WaitGraph, aborts: [Abort]) -> Int {
   aborts.sum(abort => graph.report(abort.victim)?.work else 0)
 }
 
+pub spec fn is_background(graph: WaitGraph, id: Id) -> Bool {
+  graph.report(id) is some(report) and report.is_background
+}
+
+spec fn are_all_background(graph: WaitGraph, aborts: [Abort]) -> Bool {
+  every abort in aborts { is_background(graph, abort.victim) }
+}
+
+spec fn ordinary_work_of(graph: WaitGraph, aborts: [Abort]) -> Int {
+  aborts.sum(abort => if is_background(graph, abort.victim) {
+    0
+  } else {
+    graph.report(abort.victim)?.work else 0
+  })
+}
+
+spec fn costs_no_more(graph: WaitGraph, alone: Transaction, usual: [Abort]) -> Bool {
+  if are_all_background(graph, usual) {
+    alone.is_background and alone.work <= work_of(graph, usual)
+  } else {
+    alone.work <= ordinary_work_of(graph, usual)
+  }
+}
+
 // `id` is unprotected and in every loop, and aborting the cheapest of each loop instead would take
-// several aborts, and lose at least as much work.
+// several aborts, and cost at least as much.
 spec fn is_worth_going_alone(graph: WaitGraph, policy: Policy, waiter: Id, id: Id) -> Bool {
   report = graph.report(id) else return false
   report.retries < policy.patience
@@ -74,7 +98,7 @@ spec fn is_worth_going_alone(graph: WaitGraph, policy: Policy, waiter: Id, id: I
     and any usual: List<Abort> {
       are_cheapest_of_each_loop(graph, policy, waiter, usual)
         and usual.size > 1
-        and report.work <= work_of(graph, usual)
+        and costs_no_more(graph, report, usual)
     }
 }
 
@@ -92,7 +116,8 @@ pub spec fn are_fair(graph: WaitGraph, policy: Policy, waiter: Id, aborts: [Abor
   }
 }
 
-// No more work is lost than by aborting any one unprotected transaction that would have done.
+// No more is lost than by aborting any one unprotected transaction that would have done. Any
+// ordinary loss is worse than any background one.
 pub spec fn cost_no_more_than_one(
   graph: WaitGraph,
   policy: Policy,
@@ -101,7 +126,12 @@ pub spec fn cost_no_more_than_one(
 ) -> Bool {
   every id: Id {
     if is_in_every_loop(graph, waiter, id) and graph.report(id) is some(other) {
-      other.retries >= policy.patience or work_of(graph, aborts) <= other.work
+      other.retries >= policy.patience
+        or if other.is_background {
+          are_all_background(graph, aborts) and work_of(graph, aborts) <= other.work
+        } else {
+          ordinary_work_of(graph, aborts) <= other.work
+        }
     }
   }
 }
@@ -145,7 +175,7 @@ pub fn choose(graph: WaitGraph, policy: Policy, waiter: Id) -> List<Abort> {
   // One that's in every loop can go in place of all their victims.
   chain = aborts[0].chain
   alone = cheapest_in_every_loop(graph, policy, chain)
-  if not policy.protects(alone) and i128(alone.work) <= lost_work(graph, aborts) {
+  if not policy.protects(alone) and can_replace(graph, alone, aborts) {
     return [Abort { victim: alone.id, chain }]
   }
 
@@ -165,12 +195,18 @@ fn cheapest_in_every_loop(graph: WaitGraph, policy: Policy, chain: [Id]) -> Tran
   ranked(graph, policy, Set.of(bottlenecks.find(graph, chain)))[0]
 }
 
-fn lost_work(graph: WaitGraph, aborts: [Abort]) -> i128 {
+// Background work is never weighed against ordinary work.
+fn can_replace(graph: WaitGraph, alone: Transaction, aborts: [Abort]) -> Bool {
   proved require every abort in aborts { graph.report(abort.victim) is not none }
 
-  claim result == work_of(graph, aborts)
+  claim result == costs_no_more(graph, alone, aborts)
 
-  aborts.sum(abort => i128(graph.report(abort.victim)?.work else panic("a victim is waiting")))
+  victims = aborts.map(abort => graph.report(abort.victim) else panic("a victim is waiting"))
+  if victims.all(victim => victim.is_background) {
+    alone.is_background and alone.work <= victims.sum(victim => i128(victim.work))
+  } else {
+    alone.work <= victims.sum(victim => if victim.is_background { 0 } else { i128(victim.work) })
+  }
 }
 
 // Going from the highest rank to the lowest, each transaction is spared unless it would complete a

@@ -76,3 +76,51 @@ test "a report that meets a new transfer every time only loses until it's protec
 
   expect report.retries == 3
 }
+
+// 2 and 3 wait on 1, which then waits on both.
+fn against_two_reports(closer: Transaction, work_of_each: u64 = 50) -> List<Text> {
+  answer_to([
+    (background(2, work_of_each), [1]),
+    (background(3, work_of_each), [1]),
+    (closer, [2, 3]),
+  ])
+}
+
+const both_reports: List<Text> = ["abort 2 to break 1 -> 2 -> 1", "abort 3 to break 1 -> 3 -> 1"]
+
+test "a transfer never goes in place of reports, even if nobody has done any work" {
+  expect against_two_reports(working(1, 0), each(u64(50), 0)) == both_reports
+}
+
+test "a report goes in place of others if it has done no more work, and isn't protected" {
+  expect against_two_reports(background(1, 100)) == ["abort 1 to break 1 -> 2 -> 1"]
+  expect against_two_reports(background(1, 101)) == both_reports
+  expect against_two_reports(Transaction { ..background(1, 100), retries: 3 }) == both_reports
+}
+
+test "a transfer that would go in place of both kinds is weighed against the transfers alone" {
+  others: List<(Transaction, List<Id>)> = [
+    (working(2, 10), [1]),
+    (working(3, 10), [1]),
+    (background(4, each(u64(500), 0, u64.max_value())), [1]),
+  ]
+
+  expect answer_to(others + [(working(1, 20), [2, 3, 4])]) == ["abort 1 to break 1 -> 2 -> 1"]
+  expect answer_to(others + [(working(1, 21), [2, 3, 4])])
+    == [2, 3, 4].map(id => "abort {id} to break 1 -> {id} -> 1")
+}
+
+test "one transfer and one report count as several victims" {
+  expect answer_to([(working(2, 10), [1]), (background(3, 5), [1]), (working(1, 10), [2, 3])])
+    == ["abort 1 to break 1 -> 2 -> 1"]
+}
+
+// 1 and 4 are both in every loop.
+test "the candidate to go alone is a report, even if a transfer is cheaper" {
+  expect answer_to([
+    (background(2, 50), [1]),
+    (background(3, 50), [1]),
+    (background(4, 100), [2, 3]),
+    (working(1, 0), [4]),
+  ]) == ["abort 4 to break 1 -> 4 -> 2 -> 1"]
+}

@@ -45,6 +45,7 @@ fn Model.cheapest(self, ids: [Id]) -> Id {
 
 // Breaks the loop whose cheapest member costs most, and so on until none is left. The cheapest
 // that's in every loop goes in place of several if that loses no more work, unless it's protected.
+// If any of those is ordinary, only their work counts, and otherwise it has to be background too.
 fn Model.victims(self) -> List<Id> {
   var loops = @loops(), victims = List<Id>()
   while not loops.is_empty() {
@@ -60,7 +61,10 @@ fn Model.victims(self) -> List<Id> {
   if victims.size <= 1 { return victims }
   all_loops = @loops()
   alone = @reports[@cheapest(all_loops[0].filter(id => all_loops.all(chain => chain.has(id))))]
-  lost = victims.sum(id => i128(@reports[id].work))
+  ordinary = victims.filter(id => not @reports[id].is_background)
+  if ordinary.is_empty() and not alone.is_background { return victims }
+  counted = if ordinary.is_empty() { victims } else { ordinary }
+  lost = counted.sum(id => i128(@reports[id].work))
   if alone.retries < @patience and alone.work <= lost { return [alone.id] }
   victims
 }
@@ -301,4 +305,35 @@ test "a long, crowded run with queues gives the model's answers" {
   }
 
   expect patience == 0 or (multiple_passes > 100 and mixed > 100)
+}
+
+// 0 closes all the loops, and each of the others waits on some of the next few, so that the loops
+// part and meet again. The twin hears the same waits, but other amounts of background work.
+test "braids with marks give the model's answers, whatever the background work" {
+  var rng = random.new(1), mixed = 0
+  patience = each(u32(0), 2, 3)
+  for _ in 0..10_000 {
+    var breaker = Breaker(patience), twin = Breaker(patience), model = Model { patience }
+    var ordinary = List<Id>()
+    size = 3 + rng.below(6)
+    for place in reverse 0..size {
+      (job, work, retries) = (u64(1 + rng.below(3)), u64(rng.below(6)), u32(rng.below(3)))
+      waiter = Transaction { id: Id(place), job, work, retries, is_background: rng.below(3) == 0 }
+      if not waiter.is_background { ordinary.push(waiter.id) }
+      other_work = if waiter.is_background { u64(rng.below(20)) } else { work }
+      named = List
+        .filled_by(1 + rng.below(3), _ => Id(min(place + 1 + rng.below(3), size) % size))
+        .filter(id => id != waiter.id)
+      (holders, ahead) = if rng.below(8) == 0 { (List<Id>(), named) } else { (named, List<Id>()) }
+
+      remedy = check_queued(edit breaker, edit model, waiter, holders, ahead)
+      other = twin.wait_queued(Transaction { ..waiter, work: other_work }, holders, ahead)
+      lost = remedy.aborts.map(abort => abort.victim).filter(id => ordinary.has(id))
+      expect lost == other.aborts.map(abort => abort.victim).filter(id => ordinary.has(id))
+      expect remedy.passes == other.passes
+      if 0 < lost.size < remedy.aborts.size { mixed += 1 }
+    }
+  }
+
+  expect mixed > 100
 }
