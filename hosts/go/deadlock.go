@@ -53,6 +53,11 @@ type Transaction struct {
 
 	// Retries is how often the job has been aborted before.
 	Retries uint32
+
+	// Background marks work that nobody is waiting for. In a loop, it's aborted before an ordinary
+	// transaction, however much work each has done, until its retries protect it. Set it in every
+	// report, since the latest one counts.
+	Background bool
 }
 
 // Abort names a transaction to abort, and the deadlock that it's part of.
@@ -144,7 +149,7 @@ func New(patience uint32) (*Breaker, error) {
 }
 
 // Wait records that waiter now waits on all of holders, in place of whomever it waited on before.
-// Call it again whenever those change, or to update the waiter's work.
+// Call it again whenever those change, or to update the waiter's work or its Background mark.
 //
 // If that closes any loops, it returns the aborts that break them. The service has to roll back
 // every victim, which may be the waiter, and then call [Breaker.Finish] for it.
@@ -271,10 +276,11 @@ func (b *Breaker) call(f func(*C.State) C.deadlock_TryStatus) error {
 
 func toReport(waiter Transaction) C.deadlock_Transaction {
 	return C.deadlock_Transaction{
-		id:      C.uint64_t(waiter.ID),
-		job:     C.uint64_t(waiter.Job),
-		work:    C.uint64_t(waiter.Work),
-		retries: C.uint32_t(waiter.Retries),
+		id:            C.uint64_t(waiter.ID),
+		job:           C.uint64_t(waiter.Job),
+		work:          C.uint64_t(waiter.Work),
+		retries:       C.uint32_t(waiter.Retries),
+		is_background: C.bool(waiter.Background),
 	}
 }
 

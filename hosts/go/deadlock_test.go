@@ -46,9 +46,10 @@ func expectIdle(t *testing.T, b *Breaker, want bool) {
 // In each case the field that's named is what saves transaction 2, which would lose a tie.
 func TestEveryFieldArrives(t *testing.T) {
 	for name, pair := range map[string][2]Transaction{
-		"work":    {{ID: 1, Job: 1, Work: math.MaxUint64 - 1}, {ID: 2, Job: 1, Work: math.MaxUint64}},
-		"retries": {{ID: 1, Job: 1, Work: 9}, {ID: 2, Job: 1, Retries: 3}},
-		"job":     {{ID: 1, Job: 1 << 40}, {ID: 2, Job: 1}},
+		"work":       {{ID: 1, Job: 1, Work: math.MaxUint64 - 1}, {ID: 2, Job: 1, Work: math.MaxUint64}},
+		"retries":    {{ID: 1, Job: 1, Work: 9}, {ID: 2, Job: 1, Retries: 3}},
+		"job":        {{ID: 1, Job: 1 << 40}, {ID: 2, Job: 1}},
+		"background": {{ID: 1, Job: 1, Work: 9, Background: true}, {ID: 2, Job: 1}},
 	} {
 		t.Run(name, func(t *testing.T) {
 			b := newBreaker(t)

@@ -54,6 +54,10 @@ func (m *model) compare(first, second ID) int {
 		return 1
 	case b.Retries >= m.patience:
 		return -1
+	case a.Background && !b.Background:
+		return -1
+	case b.Background && !a.Background:
+		return 1
 	}
 	return cmp.Or(cmp.Compare(a.Work, b.Work), cmp.Compare(a.Retries, b.Retries), byAge)
 }
@@ -83,8 +87,15 @@ func (m *model) cheapestInEveryLoop(loops [][]ID) ID {
 }
 
 func (m *model) goesAlone(alone deadlock.Transaction, usual []ID) bool {
+	counted := slices.DeleteFunc(slices.Clone(usual), func(id ID) bool { return m.reports[id].Background })
+	if len(counted) == 0 {
+		if !alone.Background {
+			return false
+		}
+		counted = usual
+	}
 	lost := new(big.Int)
-	for _, id := range usual {
+	for _, id := range counted {
 		lost.Add(lost, new(big.Int).SetUint64(m.reports[id].Work))
 	}
 	return alone.Retries < m.patience && new(big.Int).SetUint64(alone.Work).Cmp(lost) <= 0
@@ -222,9 +233,29 @@ func checkAborts(t *testing.T, m *model, waiter deadlock.Transaction, aborts []d
 
 func pick[T any](rng *rand.Rand, choices ...T) T { return choices[rng.IntN(len(choices))] }
 
+// withAndWithoutMarks runs a test with no background transactions, and then with half of them so.
+// The marks come in streaks, or few tangles would be all of one kind.
+func withAndWithoutMarks(t *testing.T, test func(t *testing.T, mark func() bool)) {
+	rng, isMarking := rand.New(rand.NewPCG(3, 4)), false
+	inStreaks := func() bool {
+		if rng.IntN(8) == 0 {
+			isMarking = !isMarking
+		}
+		return isMarking
+	}
+	for name, mark := range map[string]func() bool{"unmarked": func() bool { return false }, "marked": inStreaks} {
+		t.Run(name, func(t *testing.T) {
+			t.Parallel()
+			test(t, mark)
+		})
+	}
+}
+
 // The numbers are few, so that ties are common, and some would change if they lost bits or gained a
 // sign on their way through cgo.
-func TestCrowdedRunGivesTheModelsAnswers(t *testing.T) {
+func TestCrowdedRunGivesTheModelsAnswers(t *testing.T) { withAndWithoutMarks(t, crowdedRun) }
+
+func crowdedRun(t *testing.T, mark func() bool) {
 	ids := []ID{0, 1, 2, 1 << 32, 1<<32 + 1, 1 << 63, math.MaxUint64}
 	jobs := []uint64{0, 1, 2, 3, 4, 1 << 32, 1 << 63, math.MaxUint64 - 1, math.MaxUint64}
 	amounts := []uint64{0, 1, 2, 3, 1 << 32, 1 << 63, math.MaxUint64 - 1, math.MaxUint64}
@@ -254,7 +285,8 @@ func TestCrowdedRunGivesTheModelsAnswers(t *testing.T) {
 						Job:  pick(rng, jobs...),
 						Work: pick(rng, amounts...),
 						// These wrap around at the two ends, to the other extreme.
-						Retries: pick(rng, 0, 0, 0, patience-2, patience-1, patience, patience+1),
+						Retries:    pick(rng, 0, 0, 0, patience-2, patience-1, patience, patience+1),
+						Background: mark(),
 					}
 					var holders []ID
 					for range rng.IntN(5) {
@@ -286,7 +318,9 @@ func TestCrowdedRunGivesTheModelsAnswers(t *testing.T) {
 
 // A crowded run's loops are short, and seldom share anyone but the waiter. Here each transaction
 // waits on some of the next few, so the loops that 0 closes keep parting and meeting again.
-func TestBraidedLoopsGiveTheModelsAnswers(t *testing.T) {
+func TestBraidedLoopsGiveTheModelsAnswers(t *testing.T) { withAndWithoutMarks(t, braidedLoops) }
+
+func braidedLoops(t *testing.T, mark func() bool) {
 	rng := rand.New(rand.NewPCG(1, 2))
 	seen := map[string]int{}
 	for range 10_000 {
@@ -301,7 +335,7 @@ func TestBraidedLoopsGiveTheModelsAnswers(t *testing.T) {
 			for range 1 + rng.IntN(3) {
 				holders = append(holders, ID(min(id+1+rng.IntN(3), size)%size))
 			}
-			waiter := deadlock.Transaction{ID: ID(id), Job: 1 + rng.Uint64N(3), Work: rng.Uint64N(8), Retries: rng.Uint32N(4)}
+			waiter := deadlock.Transaction{ID: ID(id), Job: 1 + rng.Uint64N(3), Work: rng.Uint64N(8), Retries: rng.Uint32N(4), Background: mark()}
 			seen[checkWait(t, b, m, waiter, holders)]++
 		}
 		b.Close()
@@ -317,7 +351,9 @@ func TestBraidedLoopsGiveTheModelsAnswers(t *testing.T) {
 
 // The same braids with queues. Those that stay on record are tangled again and again, so that they use
 // up their patience. The IDs and Jobs would change order if they gained a sign.
-func TestBraidedQueuesGiveTheModelsAnswers(t *testing.T) {
+func TestBraidedQueuesGiveTheModelsAnswers(t *testing.T) { withAndWithoutMarks(t, braidedQueues) }
+
+func braidedQueues(t *testing.T, mark func() bool) {
 	rng := rand.New(rand.NewPCG(1, 2))
 	seen := map[string]int{}
 	for range 2000 {
@@ -349,7 +385,7 @@ func TestBraidedQueuesGiveTheModelsAnswers(t *testing.T) {
 					lists[list] = append(lists[list], name(place+1+rng.IntN(4)))
 					list = pick(rng, list, list, list, 1-list)
 				}
-				waiter := deadlock.Transaction{ID: id, Job: pick[uint64](rng, 1, 2, 1<<63), Work: rng.Uint64N(8), Retries: rng.Uint32N(4)}
+				waiter := deadlock.Transaction{ID: id, Job: pick[uint64](rng, 1, 2, 1<<63), Work: rng.Uint64N(8), Retries: rng.Uint32N(4), Background: mark()}
 				if rng.IntN(10) == 0 {
 					checkWait(t, b, m, waiter, lists[0])
 				} else {

@@ -52,6 +52,16 @@ func TestManyLoopsAtOnce(t *testing.T) {
 	closeLoops(t, b, crowd, Transaction{ID: 0, Job: 1, Retries: 3}, readers...)
 }
 
+// Half are transfers. The waiter has done more work than they have together, and far less than the reports.
+func TestManyLoopsOfBothKinds(t *testing.T) {
+	b, readers := newBreaker(t), idsFrom(1, crowd)
+	for i := 0; i < crowd; i += 2 {
+		wait(t, b, Transaction{ID: readers[i], Job: 1, Work: 1}, 0)
+		wait(t, b, Transaction{ID: readers[i+1], Job: 1, Work: 1 << 63, Background: true}, 0)
+	}
+	closeLoops(t, b, crowd, Transaction{ID: 0, Job: 1, Work: crowd/2 + 1}, readers...)
+}
+
 // Each waits on all that came before it, so there are too many loops to list.
 func TestDenseQueue(t *testing.T) {
 	b := newBreaker(t)
