@@ -105,11 +105,13 @@ pub fn is_idle_after(patience: u32, calls: [Call]) -> Bool {
   breaker.is_idle()
 }
 
-// What can happen while the oldest job runs. It waits, is retried under a new id, or others call.
+// What can happen while the oldest job runs. It waits, is retried under a new id, gains or loses
+// the background mark, or others call.
 pub type Event =
   | wait(u64, List<Id>)
   | wait_queued(u64, List<Id>, List<Id>)
   | retry(Id)
+  | mark(Bool)
   | other(Call)
 
 // The attempt is the only one of its job, and every other job that's waiting is younger.
@@ -146,6 +148,10 @@ pub fn losses_of_oldest(edit breaker: Breaker, first: Transaction, events: [Even
         breaker.finish(attempt.id)
         breaker.finish(id)
         attempt.id = id
+        continue
+      }
+      :mark(is_background) => {
+        attempt.is_background = is_background
         continue
       }
       :other(other)

@@ -89,8 +89,12 @@ func lockAll(b *bank, tx *deadlock.Transaction) error {
 	return nil
 }
 
+func TestUnluckyJobsCommitInAnEndlessCrowd(t *testing.T) { commitInAnEndlessCrowd(t, false) }
+
+func TestBackgroundJobsCommitInAnEndlessOrdinaryCrowd(t *testing.T) { commitInAnEndlessCrowd(t, true) }
+
 // A starved job would still commit once the others ran out of work, so here they never do.
-func TestUnluckyJobsCommitInAnEndlessCrowd(t *testing.T) {
+func commitInAnEndlessCrowd(t *testing.T, isBackground bool) {
 	const crowd, unlucky, jobsEach = 8, 3, 10
 	for _, patience := range []uint32{0, 1, 3, 10} {
 		t.Run(fmt.Sprint("patience ", patience), func(t *testing.T) {
@@ -114,7 +118,10 @@ func TestUnluckyJobsCommitInAnEndlessCrowd(t *testing.T) {
 				go func() {
 					defer unluckyGroup.Done()
 					for range jobsEach {
-						b.retry(r.watch(func(tx *deadlock.Transaction) error { return lockAll(b, tx) }))
+						b.retry(r.watch(func(tx *deadlock.Transaction) error {
+							tx.Background = isBackground
+							return lockAll(b, tx)
+						}))
 					}
 				}()
 			}
