@@ -3,7 +3,10 @@
 part proofs/victims
 
 import ./bottlenecks
-import ./loops { is_in_every_loop, is_loop, is_waited_on, search_is_bounded, search_reaches_all }
+import ./loops {
+  Route, is_in_every_loop, is_in_this_loop, is_loop, is_waited_on, search_is_bounded,
+  search_reaches_all,
+}
 import ./policy { Id, Policy, Transaction }
 import ./spared { Spared }
 import ./waits { WaitGraph }
@@ -67,6 +70,10 @@ spec fn work_of(graph: WaitGraph, aborts: [Abort]) -> Int {
 
 pub spec fn is_background(graph: WaitGraph, id: Id) -> Bool {
   graph.report(id) is some(report) and report.is_background
+}
+
+spec fn gives_way(graph: WaitGraph, policy: Policy, id: Id) -> Bool {
+  graph.report(id) is some(report) and report.is_background and report.retries < policy.patience
 }
 
 spec fn are_all_background(graph: WaitGraph, aborts: [Abort]) -> Bool {
@@ -164,12 +171,13 @@ pub fn choose(graph: WaitGraph, policy: Policy, waiter: Id) -> List<Abort> {
   aborts = cheapest_of_each_loop(graph, policy, waiter)
   prove every usual: List<Abort> {
     if are_cheapest_of_each_loop(graph, policy, waiter, usual) {
-      usual.size == aborts.size and work_of(graph, usual) == work_of(graph, aborts)
+      lose_the_same(graph, usual, aborts)
     }
   } by {
     same_victims(graph, policy, waiter, usual, aborts)
   }
 
+  proof usual_victims_go_first(graph, policy, waiter, aborts)
   if aborts.size <= 1 { return aborts }
 
   // One that's in every loop can go in place of all their victims.

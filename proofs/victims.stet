@@ -2,6 +2,13 @@
 
 part of victims
 
+spec fn lose_the_same(graph: WaitGraph, ours: [Abort], theirs: [Abort]) -> Bool {
+  ours.size == theirs.size
+    and work_of(graph, ours) == work_of(graph, theirs)
+    and ordinary_work_of(graph, ours) == ordinary_work_of(graph, theirs)
+    and are_all_background(graph, ours) == are_all_background(graph, theirs)
+}
+
 proof fn same_victims(
   graph: WaitGraph,
   policy: Policy,
@@ -12,7 +19,7 @@ proof fn same_victims(
   require are_cheapest_of_each_loop(graph, policy, waiter, ours)
   require are_cheapest_of_each_loop(graph, policy, waiter, theirs)
 
-  claim ours.size == theirs.size and work_of(graph, ours) == work_of(graph, theirs)
+  claim lose_the_same(graph, ours, theirs)
 
   prove every abort in ours { has_victim(theirs, abort.victim) } by {
     is_shared(graph, policy, waiter, ours, theirs, abort)
@@ -62,8 +69,31 @@ proof fn subset_loses_no_more(graph: WaitGraph, part: [Abort], whole: [Abort]) {
   require every abort in part { has_victim(whole, abort.victim) }
 
   claim part.size <= whole.size and work_of(graph, part) <= work_of(graph, whole)
+  claim ordinary_work_of(graph, part) <= ordinary_work_of(graph, whole)
 
   last = part.last() else return
   at = whole.find_where(abort => abort.victim == last.victim) else return
   subset_loses_no_more(graph, part[..part.size - 1], whole.without(at))
+}
+
+// One that's in every loop is in each victim's chain. So if it's an unprotected background one,
+// they all are.
+proof fn usual_victims_go_first(graph: WaitGraph, policy: Policy, waiter: Id, usual: [Abort]) {
+  require are_cheapest_of_each_loop(graph, policy, waiter, usual)
+
+  claim every abort in usual {
+    every id: Id {
+      if is_in_every_loop(graph, waiter, id) { goes_first(graph, policy, abort.victim, id) }
+    }
+  } by {
+    is_in_this_loop(graph, waiter, Route { ids: abort.chain })
+  }
+
+  claim every id: Id {
+    if is_in_every_loop(graph, waiter, id) and gives_way(graph, policy, id) {
+      are_all_background(graph, usual)
+    }
+  }
+
+  claim if are_all_background(graph, usual) { ordinary_work_of(graph, usual) == 0 }
 }
