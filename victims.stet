@@ -1,6 +1,6 @@
 // Chooses whom to abort when a wait closes one or more loops.
 
-part proofs/victims
+part proofs/background, proofs/victims
 
 import ./bottlenecks
 import ./loops {
@@ -159,6 +159,38 @@ pub spec fn lose_to_rivals(graph: WaitGraph, policy: Policy, aborts: [Abort]) ->
         }
       }
     }
+}
+
+// The waits and the reports are the same, apart from how much work the background ones have done.
+spec fn are_twins(graph: WaitGraph, twin: WaitGraph) -> Bool {
+  every a: Id, b: Id { graph.waits(a, b) == twin.waits(a, b) } and every id: Id {
+    if graph.report(id) is some(ours) and twin.report(id) is some(theirs) and ours.is_background {
+      theirs == Transaction { ..ours, work: theirs.work }
+    } else {
+      graph.report(id) == twin.report(id)
+    }
+  }
+}
+
+// How much work a background transaction has done never decides whether an ordinary one is aborted.
+pub proof fn background_work_is_ignored(
+  graph: WaitGraph,
+  twin: WaitGraph,
+  policy: Policy,
+  waiter: Id,
+) {
+  require are_twins(graph, twin)
+
+  claim if choose(graph, policy, waiter) returns ours
+      and choose(twin, policy, waiter) returns theirs {
+    every id: Id {
+      is_background(graph, id) or has_victim(ours, id) == has_victim(theirs, id)
+    }
+  }
+
+  if choose(graph, policy, waiter) returns ours and choose(twin, policy, waiter) returns theirs {
+    twins_lose_the_same(graph, twin, policy, waiter, ours, theirs)
+  }
 }
 
 // Returns the aborts that break every loop through `waiter`.
