@@ -3,11 +3,8 @@
 part proofs/background, proofs/victims
 
 import ./bottlenecks
-import ./loops {
-  Route, is_in_every_loop, is_in_this_loop, is_loop, is_waited_on, search_is_bounded,
-  search_reaches_all,
-}
-import ./policy { Id, Policy, Transaction }
+import ./loops { is_in_every_loop, is_loop, is_waited_on, search_is_bounded, search_reaches_all }
+import ./policy { Id, Policy, Transaction, rank_follows_the_rule }
 import ./spared { Spared }
 import ./waits { WaitGraph }
 
@@ -363,6 +360,14 @@ fn ranked(graph: WaitGraph, policy: Policy, ids: Set<Id>) -> List<Transaction> {
 
   claim every j in 0..result.size {
     every i in 0..j { policy.loses_to(result[i], result[j]) }
+  }
+
+  // Without this, the proof takes a long search.
+  prove every a: Transaction, b: Transaction {
+    policy.loses_to(a, b) == (policy.rank(a) < policy.rank(b))
+      and (a.id == b.id or policy.rank(a) != policy.rank(b))
+  } by {
+    rank_follows_the_rule(policy, a, b)
   }
 
   ids.filter_map(id => graph.report(id)).sorted_by(report => policy.rank(report))

@@ -55,20 +55,17 @@ proof fn twin_aborts_it_too(
 
   twins_have_the_same_loops(graph, twin, waiter)
   if any id: Id { is_worth_going_alone(graph, policy, waiter, id) } {
-    prove abort == ours[0]
-    prove (any id: Id { is_worth_going_alone(twin, policy, waiter, id) })
-      or are_cheapest_of_each_loop(twin, policy, waiter, theirs)
+    // The twin's first to go in every loop is the same one, and is worth it there too.
     is_worth_it_in_twin(graph, twin, policy, waiter, abort.victim)
     prove goes_first(twin, policy, theirs[0].victim, abort.victim)
     prove goes_first(graph, policy, abort.victim, theirs[0].victim)
-    prove theirs[0].victim == abort.victim
   } else {
     usual_victims_go_first(graph, policy, waiter, ours)
 
     // One that went alone there would be in this victim's chain, and so be ordinary too.
     prove every id: Id { not is_worth_going_alone(twin, policy, waiter, id) } by {
+      // It would then be worth going alone here as well.
       if is_worth_going_alone(twin, policy, waiter, id) {
-        prove not gives_way(graph, policy, id)
         is_worth_it_in_twin(twin, graph, policy, waiter, id)
       }
     }
@@ -100,8 +97,6 @@ proof fn is_worth_it_in_twin(
 
   claim is_worth_going_alone(twin, policy, waiter, id)
 
-  twins_have_the_same_loops(graph, twin, waiter)
-  prove graph.report(id) == twin.report(id)
   prove every ours: List<Abort>, theirs: List<Abort> {
     if are_cheapest_of_each_loop(graph, policy, waiter, ours)
         and are_cheapest_of_each_loop(twin, policy, waiter, theirs)
@@ -145,8 +140,6 @@ proof fn twin_loses_as_much(
   at = ours.find_where(abort => not is_background(graph, abort.victim)) else return
   chain = ours[if at == 0 { 1 } else { 0 }].chain
   prove is_loop(twin, chain) and chain.has(waiter) and not chain.has(ours[at].victim)
-  prove any abort in theirs { chain.has(abort.victim) }
-  prove has_victim(theirs, ours[at].victim)
 }
 
 // Like `is_shared`. It only looks at higher ranks, where background work doesn't count.
@@ -166,8 +159,8 @@ proof fn is_shared_with_twin(
 
   claim has_victim(theirs, abort.victim)
 
-  twins_have_the_same_loops(graph, twin, waiter)
   prove is_loop(twin, abort.chain) and abort.chain.has(waiter)
+
   other = theirs.first_where(each => abort.chain.has(each.victim)) else return
   if other.victim != abort.victim {
     prove goes_first(graph, policy, abort.victim, other.victim)

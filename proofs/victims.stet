@@ -85,8 +85,6 @@ proof fn usual_victims_go_first(graph: WaitGraph, policy: Policy, waiter: Id, us
     every id: Id {
       if is_in_every_loop(graph, waiter, id) { goes_first(graph, policy, abort.victim, id) }
     }
-  } by {
-    is_in_this_loop(graph, waiter, Route { ids: abort.chain })
   }
 
   claim every id: Id {
