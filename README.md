@@ -70,7 +70,7 @@ wait(deadlock.Transaction{ID: 2, Job: 2, Work: 90}, 1) // This closes the loop.
   given a different `Job`, and the promise that no job loses forever then doesn't hold.
 
 `Wait` and `WaitQueued` refuse a wait with the first of these that applies. A refusal names nobody and
-changes nothing, so the transaction's earlier wait stays in force, with the work that was reported then.
+changes nothing, so the transaction's earlier wait stays in force, with the work and mark that it had.
 
 | Error | When the waiter |
 |-|-|
@@ -114,8 +114,8 @@ one grant that needs no report.
   needn't report again.
 - A waiter *may pass* if it has no holder left, and nobody ahead of it has used up their patience, by
   being passed in `patience` earlier calls during their present wait. Several passes in one call count
-  once. Reporting again keeps the count, and the end of the wait clears it. Work, retries and
-  protection make no difference. With a `patience` of 0, nobody passes.
+  once. Reporting again keeps the count, and the end of the wait clears it. Work, retries, protection
+  and `Background` make no difference. With a `patience` of 0, nobody passes.
 - Of those that are in a loop and may pass, the one with the lowest `Job` does, and on a tie the lowest
   `ID`. That repeats until nobody in a loop may pass, and any loops that are left get aborts. A pass
   stands even if a later pass or abort would have broken its loop too.
@@ -124,19 +124,43 @@ one grant that needs no report.
 - `Wait` never returns a pass. All that it names are holders, though its waiter can be passed.
 
 ## Who is aborted
-The one in the loop with the least work. A tie goes against the one with fewer retries, then the
-higher `Job`, then the higher `ID`.
+A [background](#background-work) transaction goes before an ordinary one, and of two of the same kind,
+the one with less work. A tie goes against the one with fewer retries, then the higher `Job`, then the
+higher `ID`. The first of a loop in this order is its *cheapest*.
 
 A job that has been retried `patience` times, the number that you give `New`, is *protected*. It only
-loses if everyone else in the loop is protected and older, however much work they've done. So the
+loses if everyone else in the loop is protected and older, whatever their work and kind. So the
 oldest job loses at most `patience` times, and each job becomes the oldest in turn. Until it does, a
 job can lose more often than that, to older ones.
 
 If one wait closes several loops, they're all broken, and nobody is named whose loop another abort
 already breaks. If that takes several victims, the cheapest unprotected transaction that's in *all* of
-the loops goes alone instead, unless it has done more work than they have together. It may be the
-waiter. So the aborts never lose more work than any one unprotected abort that would have done.
+the loops may go alone instead. It may be the waiter.
+
+- If the victims are all background, it goes if it's background too, and has done no more work than
+  they have together.
+- Otherwise it goes if it has done no more work than the ordinary ones among them have together.
+
 Some other *group* of victims could still be cheaper, and that isn't looked for.
+
+## Background work
+Set `Background` on a transaction that nobody is waiting for, such as a report, in `Wait` or
+`WaitQueued`. Any other is *ordinary*.
+
+```go
+wait(deadlock.Transaction{ID: 1, Job: 1, Work: 900, Background: true}, 2)
+wait(deadlock.Transaction{ID: 2, Job: 2, Work: 1}, 1)
+
+// Output: abort 1 to break 2 -> 1 -> 2
+```
+
+- Like `Work`, the mark comes from the latest report that was accepted, so set it in every one.
+- How much work a background transaction has done never decides whether a wait aborts an ordinary one.
+  It only decides which background ones go.
+- **Protection outranks the mark,** or a report could lose forever. Once it has been retried `patience`
+  times, it's treated like any other protected job, and a transfer can lose to it. With a `patience` of
+  0 everyone is protected, so the mark does nothing.
+- Passes still come before aborts, for either kind.
 
 ## What's proved, and what's tested
 Proved of the Stet code, for any sequence of calls:
@@ -151,11 +175,15 @@ Proved of the Stet code, for any sequence of calls:
 - No victim's chain has another victim in it, so no abort is needless.
 - One goes in place of several exactly when the rule above says so. Otherwise each victim is the
   cheapest in its chain.
-- The aborts lose no more work than aborting any one unprotected transaction that's in all the loops.
-- A protected job only loses to older protected jobs.
+- If an unprotected ordinary transaction is in all the loops, the aborts lose no more ordinary work
+  than it has done. If an unprotected background one is, only background ones are aborted, and they lose
+  no more work than it has done.
+- Given the same waits and reports, but other amounts of background work, the same ordinary transactions
+  are chosen to abort. That's about one call, since which background ones go can change later deadlocks.
+- A protected job only loses to older protected jobs, whichever of them are background.
 - While a job's `Job` is lower than all the others, it never loses again once it has lost `patience`
   times, provided that its `Retries` counts its losses and its retries keep its `Job`. This covers any
-  run, with any younger newcomers, and any that leave `Job` out.
+  run, with any younger newcomers, any that leave `Job` out, and any marks.
 - No wait is ever on record without a `Job`.
 - A wait is refused exactly when the table of errors says so, and with the first that applies.
 - Each call starts and ends just the waits that it should, and makes holders of just those that it
@@ -172,11 +200,11 @@ Only tested:
 - How fast calls are, compared with recording their waits or with aborting, and that the memory of
   ended waits is used again.
 - The Go wrapper, including calls from many goroutines at once. If memory runs out, it returns
-  `ErrLost` from then on. Both in Stet and through Go, long runs at several values of `patience` are
-  compared with a model that lists all the loops.
+  `ErrLost` from then on. Both in Stet and through Go, long runs at several values of `patience`, with
+  and without marks, are compared with a model that lists all the loops.
 - That every job commits in the end, and so that each becomes the oldest in turn. That depends on
-  your locks too. The demo's test runs jobs that are always the cheapest in an endless crowd, and
-  checks each abort against the limit on the oldest job's losses.
+  your locks too. The demo's test runs jobs that are always the cheapest in an endless crowd, as
+  ordinary and as background work, and checks each abort against the limit on the oldest job's losses.
 
 ## Speed
 If `Wait` names a new holder, and anyone waits on the waiter, it searches all the waits ahead of it.

@@ -61,3 +61,26 @@ func ExampleBreaker_WaitQueued() {
 
 	// Output: let 3 pass to break 1 -> 3 -> 2 -> 1
 }
+
+func ExampleTransaction_background() {
+	breaker, err := deadlock.New(3)
+	if err != nil {
+		log.Fatal(err)
+	}
+	defer breaker.Close()
+
+	wait := func(waiter deadlock.Transaction, holders ...deadlock.ID) {
+		aborts, err := breaker.Wait(waiter, holders...)
+		if err != nil {
+			log.Fatal(err)
+		}
+		for _, abort := range aborts {
+			fmt.Println(abort) // Roll abort.Victim back, and then call Finish for it.
+		}
+	}
+
+	wait(deadlock.Transaction{ID: 1, Job: 1, Work: 900, Background: true}, 2)
+	wait(deadlock.Transaction{ID: 2, Job: 2, Work: 1}, 1)
+
+	// Output: abort 1 to break 2 -> 1 -> 2
+}
