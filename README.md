@@ -163,38 +163,50 @@ wait(deadlock.Transaction{ID: 2, Job: 2, Work: 1}, 1)
 - Passes still come before aborts, for either kind.
 
 ## What's proved, and what's tested
-Proved of the Stet code, for any sequence of calls:
-- Every chain is a loop of waits that are in force, once the earlier passes have been made. It begins
-  with the waiter, has its victim or passer in it, and names nobody twice.
-- No loop is left after any call.
-- The passes are exactly those that the rules above give, in that order. So a passer has no holder
-  left, and wasn't queued behind another passer of the same call.
-- Each wait's count goes up by one in just the calls that pass it, and never exceeds `patience`.
-- A queued wait aborts nobody for a loop that has a member who may pass. The rules for aborts in this
-  list hold for the loops that its passes leave.
-- No victim's chain has another victim in it, so no abort is needless.
-- One goes in place of several exactly when the rule above says so. Otherwise each victim is the
-  cheapest in its chain.
-- If an unprotected ordinary transaction is in all the loops, the aborts lose no more ordinary work
-  than it has done. If an unprotected background one is, only background ones are aborted, and they lose
-  no more work than it has done.
-- Given the same waits and reports, but other amounts of background work, the same ordinary transactions
-  are chosen to abort. That's about one call, since which background ones go can change later deadlocks.
-- A protected job only loses to older protected jobs, whichever of them are background.
+These are proved of the Stet code, for any sequence of calls.
+
+Loops:
+- No loop is left after any call. A victim's or a passer's wait counts as ended once it's named, so
+  your own locks are only untangled when you've rolled back the victims and granted the passes.
+- Every chain is a loop of waits that still stood after the call's earlier passes. It begins with the
+  waiter, has its victim or passer in it, and names nobody twice.
+
+Passes:
+- `WaitQueued` returns exactly the passes that [the rules](#passing-in-a-queue) give, in that order. So
+  a passer has no holder left, and wasn't queued behind another passer of the same call.
+- No wait is passed in more than `patience` calls, and only a call that passes it counts toward that.
+- `WaitQueued` aborts nobody for a loop that has a member who may pass. The rules for aborts below hold
+  for the loops that its passes leave.
+
+Aborts:
+- Sparing any one victim would leave its loop standing. A different group could still be smaller or
+  cheaper.
+- One goes in place of several exactly when [the rule](#who-is-aborted) says so. Otherwise each victim
+  is the cheapest in its chain.
+- If an unprotected ordinary transaction is in all of a wait's loops, the aborts lose no more ordinary
+  work than it has done. If an unprotected background one is, only background ones are aborted, and they
+  lose no more work than it has done.
+- Within one call, how much work the background transactions have done never changes which ordinary
+  ones are aborted. It can change which background ones go, and so who loses a later deadlock.
+- A protected job only loses to older protected jobs, with or without the background mark. Of two with
+  the same `Job`, the lower `ID` counts as older.
 - While a job's `Job` is lower than all the others, it never loses again once it has lost `patience`
-  times, provided that its `Retries` counts its losses and its retries keep its `Job`. This covers any
-  run, with any younger newcomers, any that leave `Job` out, and any marks.
-- No wait is ever on record without a `Job`.
-- A wait is refused exactly when the table of errors says so, and with the first that applies.
-- Each call starts and ends just the waits that it should, and makes holders of just those that it
-  should. A refused one changes nothing.
+  times, however many others come and go. This relies on you to keep its `Job` the same on each retry,
+  and to count its losses in `Retries`.
+
+Records and errors:
+- A wait is refused exactly when the table of errors says so, and with the first that applies. So no
+  wait is ever on record without a `Job`.
+- Each call starts and ends waits, and turns those ahead into holders, only as described above. A
+  refused one changes nothing.
 - `Finish` leaves no record of the transaction, and `IsIdle` is true exactly when there's no record
   of anyone. So it's true once all that reported a wait have finished.
 - Every call ends, and none panics, unless memory runs out.
 
-The proofs are about the waits that you report, and can't tell whether those match your locks. They
-stop at the Stet source, so they don't cover the generated library or cgo. They show that a call ends,
-but not how soon. The rules about whole runs are in [proved.stet](proved.stet).
+The proofs are about the waits that you report, and can't tell whether those match your locks. After a
+missed report, a pass can give out a lock that's held, or an abort can hit a transaction that isn't stuck.
+The proofs stop at the Stet source, so they don't cover the generated library or cgo. They show that a call
+ends, but not how soon. The rules about whole runs are in [proved.stet](proved.stet).
 
 Only tested:
 - How fast calls are, compared with recording their waits or with aborting, and that the memory of
