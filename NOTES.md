@@ -1,11 +1,5 @@
 # Notes
 
-## Open question
-Should a background job lose even once its retries protect it? The ticket says that a background
-transaction is aborted before an ordinary one, and doesn't mention protection. Taken that far, a report
-that keeps meeting transfers would never finish, against SPEC.md and rule 5. So rule 5 wins there: a
-protected job is treated the same with or without the mark, and a transfer can lose to a protected report.
-
 ## Rules that must always hold
 1. Only a transaction that's really in a deadlock is aborted, and the chain in the log is a loop of
    waits that were reported, or began with a pass, and haven't ended, which names nobody twice.
@@ -30,6 +24,7 @@ protected job is treated the same with or without the mark, and a transfer can l
 13. A queued wait aborts nobody for a loop that has a member who may pass.
 14. How much work a background transaction has done never decides whether a wait aborts an ordinary one.
 15. If nothing is marked as background, the mark's rules change no answer.
+16. Protection outranks the background mark, so a protected job is treated the same with or without it.
 
 ## Other rules
 - A retry is recognized by `Job`, which is required. Any number but 0 will do, and two transactions

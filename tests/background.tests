@@ -61,6 +61,12 @@ test "a report passes if it may, and is aborted if it has a holder" {
   expect queued(edit breaker, working(1, 40), [3], []) == ["{action} to break 1 -> 3 -> 2 -> 1"]
 }
 
+test "protection outranks the mark" {
+  (retries, victim) = each((u32(3), 2), (u32(2), 1))
+  expect answer_to([(Transaction { ..background(1, 0), retries }, [2]), (working(2, 50), [1])])
+    == ["abort {victim} to break 2 -> 1 -> 2"]
+}
+
 test "a report that meets a new transfer every time only loses until it's protected" {
   var breaker = Breaker(3), report = background(1, 900)
   transfer_retries = each(u32(0), 3)
