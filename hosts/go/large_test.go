@@ -9,9 +9,7 @@ import "testing"
 func TestLargeQueueIsCheapToJoin(t *testing.T) {
 	writers := idsFrom(2, 4000)
 	expectCheapToJoin(t, writers, func(b *Breaker, at int) {
-		if passes, aborts := waitQueued(t, b, job(writers[at]), []ID{1}, writers[:at]); passes != nil || aborts != nil {
-			t.Fatalf("got %v and %v", passes, aborts)
-		}
+		tangle{{writers[at], []ID{1}, writers[:at]}}.record(t, b)
 	}, func(b *Breaker) {
 		passes, aborts := waitQueued(t, b, job(1), []ID{4001 + follower}, nil)
 		if passes != nil || len(aborts) != 1 || aborts[0].Victim != 4001+follower {

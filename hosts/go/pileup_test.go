@@ -3,6 +3,7 @@ package deadlock
 // These tests are about what a wait costs when it closes no loop.
 
 import (
+	"math/rand/v2"
 	"slices"
 	"testing"
 	"time"
@@ -66,4 +67,98 @@ func TestAShortWaitIsCheapForOneThatACrowdWaitsOn(t *testing.T) {
 		}
 	}
 	expectCost(t, 5*cpuTime(t, waitOften(1)), waitOften(crowd))
+}
+
+// drawSide returns about size waits with no loop, among IDs from first on. They all lead on from root
+// if isAhead, and otherwise they all lead to it. After a short line, they form a fan, a line, a tree,
+// a braid or a queue.
+func drawSide(rng *rand.Rand, root, first ID, size int, isAhead bool) tangle {
+	stem, shape := rng.IntN(3), rng.IntN(5)
+	ids, named := []ID{root}, map[ID][]ID{}
+	for id := first; size > 0; id++ {
+		nearer := ids[len(ids)-1:]
+		if len(ids) > stem {
+			at := stem + rng.IntN(len(ids)-stem)
+			nearer = [][]ID{ids[stem : stem+1], nearer, ids[at : at+1], ids[max(stem, len(ids)-3):], ids[stem:]}[shape]
+		}
+		for _, other := range nearer {
+			if isAhead {
+				named[other] = append(named[other], id)
+			} else {
+				named[id] = append(named[id], other)
+			}
+		}
+		ids, size = append(ids, id), size-len(nearer)
+	}
+
+	// Each reports before those that wait on it, so that recording them takes no search.
+	if isAhead {
+		slices.Reverse(ids)
+	}
+	var waits tangle
+	isQueued := rng.IntN(2) == 0
+	for _, id := range ids {
+		if isQueued {
+			waits.add(id, nil, named[id])
+		} else if named[id] != nil {
+			waits.add(id, named[id], nil)
+		}
+	}
+	return waits
+}
+
+// record reports waits that close no loop.
+func (waits tangle) record(t *testing.T, b *Breaker) {
+	for _, each := range waits {
+		if passes, aborts := waitQueued(t, b, job(each.id), each.holders, each.ahead); passes != nil || aborts != nil {
+			t.Fatalf("got %v and %v", passes, aborts)
+		}
+	}
+}
+
+// leastTime returns the cheapest of a few runs of f, for one that's too short to time just once.
+func leastTime(t *testing.T, f func()) time.Duration {
+	return min(cpuTime(t, f), cpuTime(t, f), cpuTime(t, f))
+}
+
+// 1 waits on 2. Whatever leads to 1 and on from 2, that costs about what recording the smaller side does.
+func TestAWaitWithNoLoopCostsOnlyItsSmallerSide(t *testing.T) {
+	rng := rand.New(rand.NewPCG(1, 2))
+	for range 80 {
+		few, many := rng.IntN(1<<rng.IntN(9)+1), 20_000
+		var smaller, larger tangle
+		if rng.IntN(2) == 0 {
+			smaller, larger = drawSide(rng, 1, 100, few, false), drawSide(rng, 2, 1000, many, true)
+		} else {
+			smaller, larger = drawSide(rng, 2, 100, few, true), drawSide(rng, 1, 1000, many, false)
+		}
+
+		rounds := 2000 / (few + 10)
+		recording := cpuTime(t, func() {
+			for range rounds {
+				b := newBreaker(t)
+				wait(t, b, job(3), 4)
+				smaller.record(t, b)
+				b.Close()
+			}
+		})
+
+		b, isQueued := newBreaker(t), rng.IntN(2) == 0
+		smaller.record(t, b)
+		larger.record(t, b)
+		waiting := leastTime(t, func() {
+			for range rounds {
+				if isQueued {
+					tangle{{1, nil, []ID{2}}}.record(t, b)
+				} else {
+					expectAborts(t, wait(t, b, job(1), 2), "[]")
+				}
+				must(t, b.StopWaiting(1))
+			}
+		})
+		b.Close()
+		if waiting > 5*recording {
+			t.Errorf("with %d waits on the smaller side, waiting took %v and recording %v", few, waiting, recording)
+		}
+	}
 }
