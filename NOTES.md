@@ -25,6 +25,8 @@
 14. How much work a background transaction has done never decides whether a wait aborts an ordinary one.
 15. If nothing is marked as background, the mark's rules change no answer.
 16. Protection outranks the background mark, so a protected job is treated the same with or without it.
+17. A wait that closes no loop costs about what recording it does, plus time in proportion to the smaller
+    of two sides: the waits that lead to the waiter, and those that lead on from it.
 
 ## Other rules
 - A retry is recognized by `Job`, which is required. Any number but 0 will do, and two transactions

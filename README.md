@@ -219,9 +219,12 @@ Only tested:
   ordinary and as background work, and checks each abort against the limit on the oldest job's losses.
 
 ## Speed
-If `Wait` names a new holder, and anyone waits on the waiter, it searches all the waits ahead of it.
-That takes time roughly in proportion to the waits that it meets and the chains that it returns,
-however many victims there are. The same goes for `WaitQueued` and its passes. A pass also begins a
+A wait has two sides: the waits that lead to the waiter, and those that lead on from it, counting
+indirect ones. If it closes no loop, a wait of either kind costs what recording it does, plus time in
+proportion to the *smaller* side. One that names nobody new needs no search at all.
+
+A wait that closes a loop takes time roughly in proportion to all the waits that lead on from the
+waiter and the chains that it returns, however many victims or passers there are. A pass also begins a
 wait for each one that it ends, so it takes one to four times as long as an abort in the same place. A
 chain isn't always the shortest loop through its victim or passer.
 

@@ -13,6 +13,7 @@ part proofs/deadlock
 import ./loops { all_loops_have, is_loop }
 import ./passes { has_passer, is_passed }
 import ./policy { Policy }
+import ./search
 import ./victims
 import ./waits { WaitGraph }
 
@@ -292,7 +293,7 @@ export fn Breaker.wait_queued(edit self, waiter: Transaction, holders: [Id], ahe
     prove not is_loop(old @graph, chain)
   }
 
-  suspects = if adds_a_wait { victims.suspects(@graph, waiter.id) } else { Set() }
+  suspects = if adds_a_wait { search.suspects(@graph, waiter.id) } else { Set() }
   granted = passes.choose(@graph, @policy, waiter.id, suspects)
   prove every id: Id { not tangled.waits(id, id) } by { prove not is_loop(old @graph, [id]) }
   proof passes.are_safe(tangled, @policy, waiter.id, granted)

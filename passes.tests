@@ -1,5 +1,5 @@
 import ./policy { Transaction }
-import ./victims
+import ./search
 
 // Each row has a transaction's id, its job, its holders and those ahead of it. The last row's wait
 // is the new one.
@@ -10,7 +10,7 @@ fn passes_for(rows: [(Id, u64, List<Id>, List<Id>)]) -> List<Pass> {
   }
 
   waiter = rows[rows.size - 1].0
-  choose(graph, Policy { patience: 3 }, waiter, victims.suspects(graph, waiter))
+  choose(graph, Policy { patience: 3 }, waiter, search.suspects(graph, waiter))
 }
 
 test "the lowest job passes first, and then the lowest id" {

@@ -3,8 +3,9 @@
 part proofs/background, proofs/victims
 
 import ./bottlenecks
-import ./loops { is_in_every_loop, is_loop, is_waited_on, search_is_bounded, search_reaches_all }
+import ./loops { is_in_every_loop, is_loop, is_waited_on, search_reaches_all }
 import ./policy { Id, Policy, Transaction, rank_follows_the_rule }
+import ./search
 import ./spared { Spared }
 import ./waits { WaitGraph }
 
@@ -253,7 +254,9 @@ fn cheapest_of_each_loop(graph: WaitGraph, policy: Policy, waiter: Id) -> List<A
   claim are_cheapest_of_each_loop(graph, policy, waiter, result)
   claim every abort in result { graph.report(abort.victim) is not none }
 
-  reached = suspects(graph, waiter)
+  reached = search.suspects(graph, waiter)
+  if reached.is_empty() { return [] }
+
   candidates = ranked(graph, policy, reached)
   var aborts = List<Abort>(), spared = Spared(graph, waiter)
   for at, candidate in reverse candidates {
@@ -296,59 +299,6 @@ fn cheapest_of_each_loop(graph: WaitGraph, policy: Policy, waiter: Id) -> List<A
   }
 
   aborts
-}
-
-// Returns those that could be in a loop through `waiter`, which is nobody unless there is one. The
-// nearest come first.
-pub fn suspects(graph: WaitGraph, waiter: Id) -> Set<Id> {
-  claim every chain: List<Id> {
-    if is_loop(graph, chain) and chain.has(waiter) {
-      every id in chain { result.has(id) }
-    }
-  } by {
-    is_waited_on(graph, chain, waiter)
-  }
-
-  if graph.waiters_on(waiter).is_empty() { return Set() }
-
-  reached = reachable(graph, waiter)
-  prove every chain: List<Id> {
-    if is_loop(graph, chain) and chain.has(waiter) {
-      every id in chain { reached.has(id) }
-    }
-  } by {
-    search_reaches_all(graph, chain, waiter, id => reached.has(id))
-  }
-
-  if reached.any(id => graph.waits(id, waiter)) { reached } else { Set() }
-}
-
-// Returns `start` and all that it waits on, directly or through others.
-fn reachable(graph: WaitGraph, start: Id) -> Set<Id> {
-  claim result.has(start)
-  claim every a: Id, b: Id {
-    if result.has(a) and graph.waits(a, b) { result.has(b) }
-  }
-
-  var reached = Set.of([start]), at = 0
-  while at < reached.size {
-    decreases graph.everyone().size + 1 - at
-    invariant every id: Id {
-      if reached.has(id) { id == start or graph.everyone().has(id) }
-    }
-
-    invariant every i in 0..at {
-      every b: Id {
-        if graph.waits(reached.key_at(i), b) { reached.has(b) }
-      }
-    }
-
-    proof search_is_bounded(graph, start, reached.keys())
-    reached.add_all(graph.holders_of(reached.key_at(at)))
-    at += 1
-  }
-
-  reached
 }
 
 // Returns the reports of those among `ids` that are waiting, from the lowest rank to the highest.

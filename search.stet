@@ -1,0 +1,125 @@
+// Finds out whether a wait has closed a loop, by searching both ways from the waiter.
+
+import ./loops { is_loop, is_waited_on, search_is_bounded, search_reaches_all }
+import ./policy { Id }
+import ./trail { Direction, is_step, steps }
+import ./waits { WaitGraph }
+
+// How many waits the search ahead follows for each that the search behind does. If there is a loop,
+// the search behind was wasted, and even turns would make a long one a third slower to break.
+const ahead_per_behind = 4
+
+// Returns those that could be in a loop through `waiter`, which is nobody unless there is one. The
+// nearest come first.
+//
+// Either search alone can rule a loop out, so they take turns until one of them runs out. With no
+// loop, that takes time in proportion to the smaller side, however large the other is.
+pub fn suspects(graph: WaitGraph, waiter: Id) -> Set<Id> {
+  claim every chain: List<Id> {
+    if is_loop(graph, chain) and chain.has(waiter) {
+      every id in chain { result.has(id) }
+    }
+  } by {
+    is_waited_on(graph, chain, waiter)
+  }
+
+  if graph.waiters_on(waiter).is_empty() { return Set() }
+
+  var ahead = Search(:ahead, waiter), behind = Search(:behind, waiter)
+
+  // By how many waits `ahead` will be over its share, after one more turn each. A turn is counted
+  // before it's taken, since a single transaction may have a crowd on one side.
+  var lead: Int = ahead.next_cost(graph) - ahead_per_behind * behind.next_cost(graph)
+  while not ahead.is_done() and not behind.is_done() {
+    decreases 2 * (graph.everyone().size + 1) - ahead.followed - behind.followed
+    invariant ahead.is_under_way(graph, :ahead, waiter)
+    invariant behind.is_under_way(graph, :behind, waiter)
+
+    if lead <= 0 {
+      ahead.advance(graph)
+      lead += ahead.next_cost(graph)
+    } else {
+      behind.advance(graph)
+      lead -= ahead_per_behind * behind.next_cost(graph)
+    }
+  }
+
+  if behind.is_done() and not behind.finds_a_loop(graph) { return Set() }
+
+  while not ahead.is_done() {
+    decreases graph.everyone().size + 1 - ahead.followed
+    invariant ahead.is_under_way(graph, :ahead, waiter)
+
+    ahead.advance(graph)
+  }
+
+  if ahead.finds_a_loop(graph) { ahead.reached } else { Set() }
+}
+
+// A breadth-first search that goes one transaction at a time.
+type Search {
+  direction: Direction,
+  start: Id,
+  reached: Set<Id>,
+
+  // How many of `reached` have had their steps followed.
+  followed: Size = 0,
+}
+
+fn Search.new(direction: Direction, start: Id) -> Search {
+  Search { direction, start, reached: Set.of([start]) }
+}
+
+spec fn Search.is_under_way(self, graph: WaitGraph, direction: Direction, start: Id) -> Bool {
+  @direction == direction
+    and @start == start
+    and @reached.has(start)
+    and @followed <= @reached.size
+    and every id: Id {
+      if @reached.has(id) { id == start or graph.everyone().has(id) }
+    }
+    and every i in 0..@followed {
+      every to: Id {
+        if is_step(graph, direction, @reached.key_at(i), to) { @reached.has(to) }
+      }
+    }
+}
+
+fn Search.is_done(self) -> Bool { @followed >= @reached.size }
+
+// Returns how many waits the next `advance` would follow.
+fn Search.next_cost(self, graph: WaitGraph) -> Size {
+  if @is_done() { 0 } else { steps(graph, @direction, @reached.key_at(@followed)).size }
+}
+
+fn Search.advance(edit self, graph: WaitGraph) {
+  proved require @is_under_way(graph, @direction, @start) and not @is_done()
+
+  claim @is_under_way(graph, old @direction, old @start)
+  claim old @followed < @followed <= graph.everyone().size + 1
+
+  proof search_is_bounded(graph, @start, @reached.keys())
+  @reached.add_all(steps(graph, @direction, @reached.key_at(@followed)))
+  @followed += 1
+}
+
+// Whether a search that's done has a step back to its start.
+fn Search.finds_a_loop(self, graph: WaitGraph) -> Bool {
+  proved require @is_under_way(graph, @direction, @start) and @is_done()
+
+  claim every chain: List<Id> {
+    if is_loop(graph, chain) and chain.has(@start) {
+      result and every id in chain { @reached.has(id) }
+    }
+  } by {
+    is_waited_on(graph, chain, @start)
+    if @direction == :ahead {
+      search_reaches_all(graph, chain, @start, id => @reached.has(id))
+    } else if chain.first_where(id => not @reached.has(id)) is some(missed) {
+      // One that was missed could only wait on others that were, and so on round to the start.
+      search_reaches_all(graph, chain, missed, id => not @reached.has(id))
+    }
+  }
+
+  @reached.has_any(steps(graph, @direction.opposite(), @start))
+}
