@@ -4,7 +4,9 @@ package deadlock
 
 import (
 	"fmt"
+	"math/rand/v2"
 	"testing"
+	"time"
 )
 
 // Even one look at each of the crowd takes about a hundredth of what recording them did.
@@ -41,6 +43,46 @@ func TestACrowdBehindThePasserDoesNotSlowItDown(t *testing.T) {
 	} {
 		if min(share(isQueued, want), share(isQueued, want), share(isQueued, want)) > 0.01 {
 			t.Fail()
+		}
+	}
+}
+
+// among returns the loop 1 -> 4 -> 3 -> 2 -> 1, in which 3 may pass, with bystanders at one member.
+func among(rng *rand.Rand, bystanders side) tangle {
+	loop := tangle{{2, []ID{1}, nil}, {3, nil, []ID{2}}, {4, []ID{3}, nil}, {1, []ID{4}, nil}}
+
+	// A member has just one report, so it leads to those ahead by way of 9.
+	for i := range loop {
+		if member := &loop[i]; bystanders.isAhead && member.id == bystanders.root {
+			bystanders.root = 9
+			if member.holders == nil {
+				member.ahead = append(member.ahead, 9)
+			} else {
+				member.holders = append(member.holders, 9)
+			}
+		}
+	}
+	return append(bystanders.draw(rng, 100), loop...)
+}
+
+func TestAPassCostsAboutAsMuchAsAnAbortAmongAnyBystanders(t *testing.T) {
+	// A call that ignores the bystanders is too short to time more closely than this.
+	const noise = 50 * time.Microsecond
+
+	rng := rand.New(rand.NewPCG(1, 2))
+	for shape := range shapes {
+		for _, member := range idsFrom(1, 4) {
+			for kind := range 4 {
+				bystanders := side{root: member, isAhead: kind < 2, isQueued: kind%2 == 0, size: 10_000, shape: shape}
+				waits, aborting, passing := among(rng, bystanders), time.Hour, time.Hour
+				for range 3 {
+					aborting = min(aborting, waits.costOfEach(t, false, 1))
+					passing = min(passing, waits.costOfEach(t, true, 1))
+				}
+				if passing > 4*aborting+noise {
+					t.Errorf("among %+v, the pass took %v and the abort %v", bystanders, passing, aborting)
+				}
+			}
 		}
 	}
 }

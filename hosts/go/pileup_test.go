@@ -69,20 +69,49 @@ func TestAShortWaitIsCheapForOneThatACrowdWaitsOn(t *testing.T) {
 	expectCost(t, 5*cpuTime(t, waitOften(1)), waitOften(crowd))
 }
 
-// drawSide returns about size waits with no loop, among IDs from first on. They all lead on from root
-// if isAhead, and otherwise they all lead to it. After a short line, they form a fan, a line, a tree,
-// a braid or a queue.
-func drawSide(rng *rand.Rand, root, first ID, size int, isAhead bool) tangle {
-	stem, shape := rng.IntN(3), rng.IntN(5)
-	ids, named := []ID{root}, map[ID][]ID{}
-	for id := first; size > 0; id++ {
-		nearer := ids[len(ids)-1:]
-		if len(ids) > stem {
-			at := stem + rng.IntN(len(ids)-stem)
-			nearer = [][]ID{ids[stem : stem+1], nearer, ids[at : at+1], ids[max(stem, len(ids)-3):], ids[stem:]}[shape]
-		}
+type shape int
+
+const (
+	asFan shape = iota
+	asLine
+	asTree
+	asBraid
+	asQueue
+	shapes
+)
+
+// links returns those of the earlier IDs that the next one is joined to.
+func (s shape) links(rng *rand.Rand, earlier []ID) []ID {
+	switch s {
+	case asFan:
+		return earlier[:1]
+	case asLine:
+		return earlier[len(earlier)-1:]
+	case asTree:
+		return []ID{earlier[rng.IntN(len(earlier))]}
+	case asBraid:
+		return earlier[max(0, len(earlier)-3):]
+	}
+	return earlier
+}
+
+// side describes about size waits with no loop, which form a line of stem waits and then a shape. They
+// all lead on from root if isAhead, and otherwise they all lead to it.
+type side struct {
+	root       ID
+	isAhead    bool
+	isQueued   bool
+	size, stem int
+	shape      shape
+}
+
+// draw returns those waits, among IDs from first on.
+func (s side) draw(rng *rand.Rand, first ID) tangle {
+	ids, named := []ID{s.root}, map[ID][]ID{}
+	for id, size := first, s.size; size > 0; id++ {
+		nearer := s.shape.links(rng, ids[min(s.stem, len(ids)-1):])
 		for _, other := range nearer {
-			if isAhead {
+			if s.isAhead {
 				named[other] = append(named[other], id)
 			} else {
 				named[id] = append(named[id], other)
@@ -92,13 +121,12 @@ func drawSide(rng *rand.Rand, root, first ID, size int, isAhead bool) tangle {
 	}
 
 	// Each reports before those that wait on it, so that recording them takes no search.
-	if isAhead {
+	if s.isAhead {
 		slices.Reverse(ids)
 	}
 	var waits tangle
-	isQueued := rng.IntN(2) == 0
 	for _, id := range ids {
-		if isQueued {
+		if s.isQueued {
 			waits.add(id, nil, named[id])
 		} else if named[id] != nil {
 			waits.add(id, named[id], nil)
@@ -124,14 +152,15 @@ func leastTime(t *testing.T, f func()) time.Duration {
 // 1 waits on 2. Whatever leads to 1 and on from 2, that costs about what recording the smaller side does.
 func TestAWaitWithNoLoopCostsOnlyItsSmallerSide(t *testing.T) {
 	rng := rand.New(rand.NewPCG(1, 2))
-	for range 80 {
-		few, many := rng.IntN(1<<rng.IntN(9)+1), 20_000
-		var smaller, larger tangle
-		if rng.IntN(2) == 0 {
-			smaller, larger = drawSide(rng, 1, 100, few, false), drawSide(rng, 2, 1000, many, true)
-		} else {
-			smaller, larger = drawSide(rng, 2, 100, few, true), drawSide(rng, 1, 1000, many, false)
+	anySide := func(root ID, size int) side {
+		return side{
+			root: root, isAhead: root == 2, isQueued: rng.IntN(2) == 0,
+			size: size, stem: rng.IntN(3), shape: shape(rng.IntN(int(shapes))),
 		}
+	}
+	for range 80 {
+		few, root := rng.IntN(1<<rng.IntN(9)+1), ID(1+rng.IntN(2))
+		smaller, larger := anySide(root, few).draw(rng, 100), anySide(3-root, 20_000).draw(rng, 1000)
 
 		rounds := 2000 / (few + 10)
 		recording := cpuTime(t, func() {
