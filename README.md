@@ -224,9 +224,10 @@ indirect ones. If it closes no loop, a wait of either kind costs what recording 
 proportion to the *smaller* side. One that names nobody new needs no search at all.
 
 A wait that closes a loop takes time roughly in proportion to all the waits that lead on from the
-waiter and the chains that it returns, however many victims or passers there are. A pass also begins a
-wait for each one that it ends, so it takes one to four times as long as an abort in the same place. A
-chain isn't always the shortest loop through its victim or passer.
+waiter and the chains that it returns, however many victims or passers there are, and however many
+bystanders wait behind them. A pass also begins a wait for each one that it ends, so it takes up to
+about four times as long as an abort in the same place. A chain isn't always the shortest loop through
+its victim or passer.
 
 | On one test machine | Time |
 |-|-|

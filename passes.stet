@@ -5,7 +5,7 @@ part proofs/passes
 import ./loops { all_loops_have, is_loop, search_reaches_all }
 import ./policy { Id, Policy, Transaction }
 import ./routes { Routes, never_repeats }
-import ./trail { Trail }
+import ./trail { Trail, in_both }
 import ./waits { WaitGraph }
 
 // A transaction to grant its lock out of turn, and the deadlock that this breaks.
@@ -94,7 +94,17 @@ pub fn choose(graph: WaitGraph, policy: Policy, waiter: Id, suspects: Set<Id>) -
   claim are_in_turn(graph, policy, waiter, result)
   claim every id: Id { not is_due(graph, policy, result, id) }
 
-  candidates = oldest_first(graph, policy, suspects)
+  prove every id: Id {
+    if is_due(graph, policy, [], id) { suspects.has(id) and might_pass(graph, id) }
+  } by {
+    prove any other: Id { graph.waits(id, other) }
+  }
+
+  if not suspects.any(id => might_pass(graph, id)) { return [] }
+
+  // The other suspects are only bystanders, so nothing more is spent on them.
+  members = leading_to(graph, waiter, suspects)
+  candidates = oldest_first(graph, policy, members)
   prove every chain: List<Id> {
     if is_loop(graph, chain) {
       every id in chain { graph.report(id) is not none }
@@ -103,9 +113,9 @@ pub fn choose(graph: WaitGraph, policy: Policy, waiter: Id, suspects: Set<Id>) -
 
   if candidates.is_empty() { return [] }
 
-  var ahead = Routes(graph, :ahead, leading_to(graph, waiter, suspects))
-  var behind = Routes(graph, :behind, suspects)
-  var passes = List<Pass>(), blocked = Set<Id>()
+  var ahead = Routes(graph, :ahead, members)
+  var behind = Routes(graph, :behind, Set.of(in_both(suspects, members)))
+  var passes = List<Pass>(), passers = Set<Id>()
   for at, candidate in candidates {
     invariant ahead.direction == :ahead and ahead.are_real(graph)
     invariant behind.direction == :behind and behind.are_real(graph)
@@ -114,27 +124,23 @@ pub fn choose(graph: WaitGraph, policy: Policy, waiter: Id, suspects: Set<Id>) -
       if still_stands(graph, passes, chain) { ahead.has_all(chain) and behind.has_all(chain) }
     }
 
-    invariant every id: Id {
-      blocked.has(id) == any pass in passes {
-        graph.waits(id, pass.passer) or graph.is_behind(pass.passer, id)
-      }
-    }
-
+    invariant every id: Id { passers.has(id) == has_passer(passes, id) }
+    invariant every pass in passes { may_pass(graph, policy, pass.passer) }
     invariant are_in_turn(graph, policy, waiter, passes)
     invariant every i in 0..at { not is_due(graph, policy, passes, candidates[i].id) }
 
     passer = candidate.id
-    if blocked.has(passer) or not ahead.has(passer) or not behind.has(passer) { continue }
+    if not ahead.has(passer) or not behind.has(passer) { continue }
+
+    // An earlier passer is now a holder for all that were behind it or ahead of it.
+    if is_next_to(graph, passer, passers) { continue }
 
     pass = Pass { passer, chain: loop_through(graph, waiter, passer, ahead, behind) }
     proof one_more(graph, policy, waiter, passes, pass)
     passes.push(pass)
+    passers.add(passer)
     ahead.remove(graph, passer)
     behind.remove(graph, passer)
-
-    // It's now a holder for all of these.
-    blocked.add_all(graph.holders_of(passer))
-    blocked.add_all(graph.waiters_on(passer))
   }
 
   passes
@@ -162,6 +168,20 @@ fn oldest_first(graph: WaitGraph, policy: Policy, ids: Set<Id>) -> List<Transact
     .filter_map(id => graph.report(id))
     .filter(report => is_free_to_pass(graph, policy, report.id))
     .sorted_by(report => (report.job, report.id))
+}
+
+// Looks at just one of the waits of `id`. That rules most out, since holders are recorded first.
+fn might_pass(graph: WaitGraph, id: Id) -> Bool {
+  others = graph.holders_of(id)
+  not others.is_empty() and graph.is_behind(id, others.key_at(0))
+}
+
+fn is_next_to(graph: WaitGraph, id: Id, others: Set<Id>) -> Bool {
+  claim result == any other: Id {
+    others.has(other) and (graph.waits(id, other) or graph.waits(other, id))
+  }
+
+  others.has_any(graph.holders_of(id)) or others.has_any(graph.waiters_on(id))
 }
 
 fn is_free_to_pass(graph: WaitGraph, policy: Policy, id: Id) -> Bool {

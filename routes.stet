@@ -4,7 +4,7 @@ part proofs/routes
 
 import ./loops { all_loops_have, is_loop }
 import ./policy { Id }
-import ./trail { Direction, is_step, steps }
+import ./trail { Direction, in_both, is_step, steps }
 import ./waits { WaitGraph }
 
 // Each member has a step to another member. Every loop goes through the waiter, so those steps lead
@@ -69,29 +69,12 @@ pub fn Routes.new(graph: WaitGraph, direction: Direction, ids: Set<Id>) -> Route
       }
     }
 
-    choices[id] = earliest_last(ids, steps(graph, direction, id))
+    choices[id] = in_both(ids, steps(graph, direction, id)).reversed()
   }
 
   var routes = Routes { direction, members: ids, choices }
   routes.prune(graph, ids.keys())
   routes
-}
-
-// Returns those of `some_ids` that are in `ids`, in the opposite of their order there.
-fn earliest_last(ids: Set<Id>, some_ids: Set<Id>) -> List<Id> {
-  claim every id: Id { result.has(id) == (ids.has(id) and some_ids.has(id)) }
-
-  positions = some_ids.filter_map(id => ids.position(id))
-  spec unsorted = positions
-  latest_first = positions.sorted().reversed()
-  prove every at: Int { latest_first.has(at) == unsorted.has(at) }
-  prove every id: Id {
-    if some_ids.has(id) and ids.position(id) is some(at) {
-      latest_first.has(at) and ids.key_at(at) == id
-    }
-  }
-
-  latest_first.map(at => ids.key_at(at))
 }
 
 pub fn Routes.has(self, id: Id) -> Bool { @members.has(id) }
@@ -110,7 +93,16 @@ pub fn Routes.remove(edit self, graph: WaitGraph, id: Id) {
   }
 
   @members.swap_remove(id)
-  @prune(graph, steps(graph, @direction.opposite(), id).keys())
+  @prune(graph, @stepping_to(graph, id))
+}
+
+// Returns the members that have a step to `id`.
+fn Routes.stepping_to(self, graph: WaitGraph, id: Id) -> List<Id> {
+  claim every from: Id {
+    result.has(from) == (@has(from) and is_step(graph, @direction, from, id))
+  }
+
+  in_both(steps(graph, @direction.opposite(), id), @members)
 }
 
 // Finds a step for each of the `doubtful`, or else drops it, which puts others in doubt.
@@ -153,7 +145,7 @@ fn Routes.prune(edit self, graph: WaitGraph, take doubtful: List<Id>) {
       }
 
       @members.swap_remove(id)
-      doubtful.append(steps(graph, @direction.opposite(), id).keys())
+      doubtful.append(@stepping_to(graph, id))
     }
   }
 }

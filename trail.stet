@@ -34,6 +34,26 @@ pub fn steps(graph: WaitGraph, direction: Direction, from: Id) -> read Set<Id> {
   if direction == :ahead { graph.holders_of(from) } else { graph.waiters_on(from) }
 }
 
+// Returns those of `ids` that are in `others` too, in their order in `ids`. It only looks through
+// the smaller set, since either may be a crowd. `Set.intersection` isn't proved not to panic.
+pub fn in_both(ids: Set<Id>, others: Set<Id>) -> List<Id> {
+  claim every id: Id { result.has(id) == (ids.has(id) and others.has(id)) }
+
+  if ids.size <= others.size {
+    return ids.filter_map(id => if others.has(id) { id } else { none })
+  }
+
+  positions = others.filter_map(id => ids.position(id))
+  spec unsorted = positions
+  in_order = positions.sorted()
+  prove every at: Int { in_order.has(at) == unsorted.has(at) }
+  prove every id: Id {
+    if others.has(id) and ids.position(id) is some(at) { in_order.has(at) and ids.key_at(at) == id }
+  }
+
+  in_order.map(at => ids.key_at(at))
+}
+
 // Returns those that have been reached, with the nearest first.
 pub fn Trail.ids(self) -> Set<Id> {
   claim every id: Id { result.has(id) == @has(id) }
@@ -161,6 +181,10 @@ fn Trail.earliest(self, ids: Set<Id>) -> Size? {
     every id: Id { not (ids.has(id) and @has(id)) }
   }
 
+  if @parents.size < ids.size {
+    return Size(try @parents.keys().find_where(id => ids.has(id)))
+  }
+
   Size(try ids.filter_map(id => @parents.position(id)).min())
 }
 
@@ -181,8 +205,15 @@ fn Trail.extend(edit self, parent: Size, ids: Set<Id>, spared: Set<Id>) {
     @has(id) == ((old self).has(id) or (ids.has(id) and spared.has(id)))
   }
 
-  for id in ids {
-    if spared.has(id) and not @parents.has(id) { @parents[id] = parent }
+  // `in_both` would do for either case, but making its list for every step slows a long loop down.
+  if ids.size <= spared.size {
+    for id in ids {
+      if spared.has(id) and not @parents.has(id) { @parents[id] = parent }
+    }
+  } else {
+    for id in in_both(ids, spared) {
+      if not @parents.has(id) { @parents[id] = parent }
+    }
   }
 }
 
