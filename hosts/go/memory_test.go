@@ -7,8 +7,10 @@ package deadlock
 import (
 	"errors"
 	"fmt"
+	"math/rand/v2"
 	"os"
 	"os/exec"
+	"runtime"
 	"slices"
 	"syscall"
 	"testing"
@@ -87,4 +89,32 @@ func TestLargeAnswerArrivesOrIsAnError(t *testing.T) {
 			limitedTo(t, megabytes, func() { expectHugeAnswer(t, false, 0, want) })
 		})
 	}
+}
+
+// Whatever an answer is made of, it's an error unless there's room for it twice, and then it's whole.
+func TestLargeAnswersOfAnyKindNeedRoomTwice(t *testing.T) {
+	rng := rand.New(rand.NewPCG(1, 2))
+	for _, kind := range []struct {
+		name     string
+		isQueued bool
+		passers  int
+	}{{"plain aborts", false, 0}, {"queued aborts", true, 0}, {"both", true, 4000}, {"passes", true, 8000}} {
+		for _, room := range []struct {
+			least uint64
+			want  error
+		}{{300, ErrLost}, {700, ErrLost}, {900, ErrLost}, {1250, nil}} {
+			megabytes := room.least + rng.Uint64N(100)
+			t.Run(fmt.Sprintf("%s in %d MB", kind.name, megabytes), func(t *testing.T) {
+				limitedTo(t, megabytes, func() { expectHugeAnswer(t, kind.isQueued, kind.passers, room.want) })
+			})
+		}
+	}
+}
+
+func TestLargeAnswerArrivesIfGoHasRoomAlready(t *testing.T) {
+	limitedTo(t, 1400, func() {
+		garbage := make([]byte, 600<<20)
+		runtime.KeepAlive(garbage)
+		expectHugeAnswer(t, false, 0, nil)
+	})
 }
