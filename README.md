@@ -211,9 +211,9 @@ ends, but not how soon. The rules about whole runs are in [proved.stet](proved.s
 Only tested:
 - How fast calls are, compared with recording their waits or with aborting, and that the memory of
   ended waits is used again.
-- The Go wrapper, including calls from many goroutines at once. If memory runs out, it returns
-  `ErrLost` from then on. Both in Stet and through Go, long runs at several values of `patience`, with
-  and without marks, are compared with a model that lists all the loops.
+- The Go wrapper, including calls from many goroutines at once, and what it does
+  [when memory runs out](#when-memory-runs-out). Both in Stet and through Go, long runs at several values
+  of `patience`, with and without marks, are compared with a model that lists all the loops.
 - That every job commits in the end, and so that each becomes the oldest in turn. That depends on
   your locks too. The demo's test runs jobs that are always the cheapest in an endless crowd, as
   ordinary and as background work, and checks each abort against the limit on the oldest job's losses.
@@ -236,3 +236,17 @@ its victim or passer.
 | Breaking a loop of 200,000 transactions | 0.15 s |
 | Aborting 1,000 readers that are queued behind 1,000 writers | 0.15 s |
 | Letting those readers pass instead, which begins a million waits | about 2.5 times that |
+
+## When memory runs out
+**You get `ErrLost`** if the system refuses a call memory, as it does under `RLIMIT_DATA`: for the waits,
+for the answer, or for the answer's copy in Go. The breaker then drops all of its waits, and every later
+call fails in the same way. Close it, and report the waits that still stand to a new one.
+
+**The process can still die** if the system kills it rather than refuse, as at a container's limit, or
+if Go itself runs out, which it can't survive. The library asks for room before it copies an answer, but
+Go needs a little more than that, and your other goroutines may take it first.
+
+**An answer is large** when one wait has many victims or passers, with long chains. Each has its own
+chain, at 8 bytes an ID, which needn't be the shortest. The answer is held twice during the call. So
+8,000 victims with chains of 8,000 need about 1 GB. On the test machine, they gave `ErrLost` at limits up
+to 1,080 MB, a dead process at 1,092 MB, and the aborts from 1,104 MB.

@@ -115,8 +115,17 @@ var (
 	// ErrClosed means that the Breaker has been closed, or didn't come from [New].
 	ErrClosed = errors.New("deadlock: the breaker is closed")
 
-	// ErrLost means that a call couldn't finish, as when memory runs out. The Breaker has then
-	// lost its waits, and every later call fails in the same way.
+	// ErrLost means that a call couldn't finish, because the system refused it memory: for the
+	// waits, for the answer, or for the answer's copy in Go. The Breaker has then lost its waits,
+	// and every later call fails in the same way.
+	//
+	// The process can still die instead. The system may kill it rather than refuse, as it does at a
+	// container's limit. And Go can't survive running out itself, which it may if the copy only
+	// just seemed to fit, or if other goroutines take that room first.
+	//
+	// An answer takes 8 bytes for each ID of each chain, and is held twice during the call. Every
+	// victim and passer has its own chain, which needn't be the shortest. So 8,000 victims with
+	// chains of 8,000 need about 1 GB.
 	ErrLost = errors.New("deadlock: the breaker has lost its state")
 )
 
@@ -172,6 +181,9 @@ func (b *Breaker) Wait(waiter Transaction, holders ...ID) ([]Abort, error) {
 			return status
 		}
 		list := (*C.deadlock_AbortList)(payload)
+		if !b.ensureRoom(sizeOfAborts(list)) {
+			return status
+		}
 		aborts = copyAborts(list)
 		return C.deadlock_try_drop_AbortList(&s.heap, list)
 	})
@@ -209,6 +221,9 @@ func (b *Breaker) WaitQueued(waiter Transaction, holders, ahead []ID) ([]Pass, [
 			return status
 		}
 		remedy := (*C.deadlock_Remedy)(payload)
+		if !b.ensureRoom(sizeOfPasses(&remedy.passes) + sizeOfAborts(&remedy.aborts)) {
+			return status
+		}
 		passes, aborts = copyPasses(&remedy.passes), copyAborts(&remedy.aborts)
 		return C.deadlock_try_drop_Remedy(&s.heap, remedy)
 	})
@@ -274,6 +289,34 @@ func (b *Breaker) call(f func(*C.State) C.deadlock_TryStatus) error {
 	return b.err
 }
 
+// ensureRoom reports whether Go has room to copy an answer of that many bytes, since running out
+// would end the process. If not, the state is lost: it counts on the service hearing that answer.
+func (b *Breaker) ensureRoom(size uint64) bool {
+	if size == 0 || canAllocate(size) {
+		return true
+	}
+
+	// Some or all of the copy may fit in memory that Go already has.
+	var stats runtime.MemStats
+	runtime.GC()
+	runtime.ReadMemStats(&stats)
+	if size <= stats.HeapIdle || canAllocate(size-stats.HeapIdle) {
+		return true
+	}
+
+	C.deadlock_free_heap(&b.state.heap)
+	*b.state = C.State{}
+	b.err = fmt.Errorf("%w: out of memory for an answer of %d bytes", ErrLost, size)
+	return false
+}
+
+// canAllocate asks for memory by way of C, which survives a refusal.
+func canAllocate(size uint64) bool {
+	block := C.calloc(1, C.size_t(size))
+	defer C.free(block)
+	return block != nil
+}
+
 func toReport(waiter Transaction) C.deadlock_Transaction {
 	return C.deadlock_Transaction{
 		id:            C.uint64_t(waiter.ID),
@@ -288,12 +331,26 @@ func toSlice(ids []ID) C.deadlock_U64Slice {
 	return C.deadlock_U64Slice{data: (*C.uint64_t)(unsafe.SliceData(ids)), size: C.size_t(len(ids))}
 }
 
+func sizeOfAborts(list *C.deadlock_AbortList) (size uint64) {
+	for _, abort := range unsafe.Slice(list.data, list.size) {
+		size += uint64(unsafe.Sizeof(Abort{})) + uint64(abort.chain.size)*C.sizeof_uint64_t
+	}
+	return size
+}
+
+func sizeOfPasses(list *C.deadlock_PassList) (size uint64) {
+	for _, pass := range unsafe.Slice(list.data, list.size) {
+		size += uint64(unsafe.Sizeof(Pass{})) + uint64(pass.chain.size)*C.sizeof_uint64_t
+	}
+	return size
+}
+
 func copyChain(chain C.deadlock_U64List) []ID {
 	return slices.Clone(unsafe.Slice((*ID)(chain.data), chain.size))
 }
 
 func copyAborts(list *C.deadlock_AbortList) []Abort {
-	var aborts []Abort
+	aborts := slices.Grow([]Abort(nil), int(list.size))
 	for _, abort := range unsafe.Slice(list.data, list.size) {
 		aborts = append(aborts, Abort{Victim: ID(abort.victim), Chain: copyChain(abort.chain)})
 	}
@@ -301,7 +358,7 @@ func copyAborts(list *C.deadlock_AbortList) []Abort {
 }
 
 func copyPasses(list *C.deadlock_PassList) []Pass {
-	var passes []Pass
+	passes := slices.Grow([]Pass(nil), int(list.size))
 	for _, pass := range unsafe.Slice(list.data, list.size) {
 		passes = append(passes, Pass{Passer: ID(pass.passer), Chain: copyChain(pass.chain)})
 	}
