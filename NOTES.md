@@ -33,8 +33,6 @@
   may have the same one.
 - A group of victims needn't be the cheapest possible group. It's the first to go of each loop, or else
   one transaction that's in all of them, as rule 4 says.
-- A transaction waits for all of its holders, as it does for a lock. A wait for any one of several,
-  as on a pool of connections, mustn't be reported.
 - A wait on oneself is refused. It's most likely a lock upgrade that listed its own shared lock, and
   aborting it would hurt a transaction that isn't stuck.
 - Ids are the service's own. Any 64-bit number will do, including 0, and none has to be registered.

@@ -54,6 +54,10 @@ wait(deadlock.Transaction{ID: 2, Job: 2, Work: 90}, 1) // This closes the loop.
 | gets its lock, or gives up waiting | `StopWaiting(id)` |
 | has committed or rolled back | `Finish(id)` |
 
+- **A wait of either kind is for all that it names. Don't report a wait for any one of several,** such
+  as for a pooled connection. If 1 needs one from either 2 or 3 and names both, and 2 then waits on 1,
+  one of them is aborted, though 3 would have freed them both. A deadlock through a wait that you leave
+  out isn't seen, so keep a timeout on it.
 - Make each call under the mutex that guards your locks. Any goroutine may call, but the library
   believes reports in the order that they arrive, and a stale one could get the wrong job aborted.
 - `Finish` also ends the waits *on* a transaction, so those behind it needn't report again.

@@ -91,6 +91,9 @@ export fn Breaker.new(patience: u32) -> Breaker {
 
 // Records that `waiter` now waits on all of `holders`, in place of whomever it waited on before.
 // Returns the transactions that have to be aborted, whose own waits end at once.
+//
+// A wait is for all that it names. A wait for any one of several, such as for a pooled connection,
+// mustn't be reported, or a transaction that isn't stuck could be aborted.
 export fn Breaker.wait(edit self, waiter: Transaction, holders: [Id]) -> List<Abort> fails Refusal {
   // All that has been reported, including this wait, before anyone is aborted.
   spec reported = with_wait(old @graph, waiter, holders)
@@ -170,6 +173,8 @@ export fn Breaker.wait(edit self, waiter: Transaction, holders: [Id]) -> List<Ab
 // Like `wait`, for a waiter that's also queued behind the conflicting requests of those `ahead`.
 // Loops are broken by passes where they can be, and the rest by aborts. A passer's wait ends at
 // once, and it has to be granted its lock before any other call.
+//
+// This wait too is for all that it names, so a wait for any one of several mustn't be reported.
 export fn Breaker.wait_queued(edit self, waiter: Transaction, holders: [Id], ahead: [Id]) -> Remedy
     fails Refusal {
   // All that has been reported, including this wait, before anyone passes.

@@ -29,6 +29,14 @@ test "a wait goes on when one of its holders finishes, or another stops waiting"
   expect breaker.wait(working(2, 9), [1]) == [Abort { victim: 1, chain: [2, 1] }]
 }
 
+test "a wait is for all that it names, though one of them is free or has finished" {
+  var breaker = Breaker(3)
+  expect breaker.wait(Transaction { id: 1, job: 1, work: 0 }, [2, 3]).is_empty()
+  if each(false, true) { breaker.finish(3) }
+  expect breaker.wait(Transaction { id: 2, job: 2, work: 0 }, [1])
+    == [Abort { victim: 2, chain: [2, 1] }]
+}
+
 test "a victim can't wait again until it has finished" {
   var breaker = after_deadlock()
   breaker.stop_waiting(1)

@@ -160,6 +160,9 @@ func New(patience uint32) (*Breaker, error) {
 // Wait records that waiter now waits on all of holders, in place of whomever it waited on before.
 // Call it again whenever those change, or to update the waiter's work or its Background mark.
 //
+// A wait is for all that it names. A wait for any one of several, such as for a pooled connection,
+// must not be reported, or a transaction that isn't stuck could be aborted.
+//
 // If that closes any loops, it returns the aborts that break them. The service has to roll back
 // every victim, which may be the waiter, and then call [Breaker.Finish] for it.
 //
@@ -196,6 +199,9 @@ func (b *Breaker) Wait(waiter Transaction, holders ...ID) ([]Abort, error) {
 // WaitQueued is like [Breaker.Wait], for a waiter that's also queued behind the conflicting requests
 // of those ahead. One that's in both lists, or has no wait on record, counts as a holder. The
 // refusals are the same.
+//
+// This wait too is for all that it names, in both lists. A wait for any one of several, such as for
+// a pooled connection, must not be reported.
 //
 // If that closes any loops, it returns the passes and then the aborts that break them. The service
 // has to grant each passer its lock before any other call. That wait has already ended, and those
