@@ -20,7 +20,7 @@ your own module, run this there, with the path to this folder in place of DIR:
 ## Use it
 
 ```go
-breaker, err := deadlock.New(3) // A job is protected after 3 retries.
+breaker, err := deadlock.New(3) // A job is protected after 3 retries. A crowd needs more.
 if err != nil {
 	log.Fatal(err)
 }
@@ -135,7 +135,7 @@ higher `ID`. The first of a loop in this order is its *cheapest*.
 A job that has been retried `patience` times, the number that you give `New`, is *protected*. It only
 loses if everyone else in the loop is protected and older, whatever their work and kind. So the
 oldest job loses at most `patience` times, and each job becomes the oldest in turn. Until it does, a
-job can lose more often than that, to older ones.
+job can lose more often than that, to older ones, so [a low patience isn't always kinder](#choosing-the-patience).
 
 If one wait closes several loops, they're all broken, and nobody is named whose loop another abort
 already breaks. If that takes several victims, the cheapest unprotected transaction that's in *all* of
@@ -146,6 +146,24 @@ the loops may go alone instead. It may be the waiter.
 - Otherwise it goes if it has done no more work than the ordinary ones among them have together.
 
 Some other *group* of victims could still be cheaper, and that isn't looked for.
+
+## Choosing the patience
+Run your busiest workload with a very high `patience`, see how often its unluckiest job usually loses,
+and choose a little more than that. The examples' 3 suits the demo's 6 workers, but 100 need about 30.
+
+**Too low** a value soon protects most of a crowd. Age then decides instead of work, and waits use up
+their passes sooner, so there are more aborts, and the unluckiest job loses *more* often. **Too high**
+a value leaves a job that's always the cheapest to lose that many times before it's protected, and lets
+a wait be passed that often.
+
+These are from the demo's bank with 100 workers. The first two columns are medians of ten or more runs,
+with 5 jobs for each worker. The last is from five runs, in which the workers never stop.
+
+| `patience` | Aborts | The unluckiest job's losses | One more job, which needs every lock and reports no work |
+|-|-|-|-|
+| 3 | 10,500 | 47 | lost 10 to 29 times, and took 3 s |
+| 30 | 5,100 | 20 | lost 30 times, and took 4 s |
+| 300 | 5,100 | 19 | lost 300 times, and took 39 s |
 
 ## Background work
 Set `Background` on a transaction that nobody is waiting for, such as a report, in `Wait` or
