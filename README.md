@@ -246,18 +246,28 @@ indirect ones. If it closes no loop, a wait of either kind costs what recording 
 proportion to the *smaller* side. One that names nobody new needs no search at all.
 
 A wait that closes a loop takes time roughly in proportion to all the waits that lead on from the
-waiter and the chains that it returns, however many victims or passers there are, and however many
-bystanders wait behind them. A pass also begins a wait for each one that it ends, so it takes up to
-about four times as long as an abort in the same place. A chain isn't always the shortest loop through
-its victim or passer.
+waiter and the chains that it returns, however many victims or passers there are. A pass also begins a
+wait for each one that it ends, so it takes up to about four times as long as an abort in the same
+place. A chain isn't always the shortest loop through its victim or passer.
+
+These can still be slow:
+- A new wait with *both* sides large, even if it closes no loop. Each such wait searches again.
+- Recording a long queue, since each writer names all that are ahead of it.
+- Closing a loop, even a short one, if the waiter also leads on to many other waits.
+- Closing a long loop if many of its members each have a crowd waiting on them. A crowd behind a short
+  loop adds almost nothing.
 
 | On one test machine | Time |
 |-|-|
 | A plain `Wait` and its `Finish` | 0.6 µs |
-| Joining a queue of 2,000 writers, which is 2 million waits, while being waited on | 13 ms |
-| Breaking a loop of 200,000 transactions | 0.15 s |
-| Aborting 1,000 readers that are queued behind 1,000 writers | 0.15 s |
-| Letting those readers pass instead, which begins a million waits | about 2.5 times that |
+| Joining a queue of 2,000 writers, which is 2 million waits, while one other waits on the newcomer | 0.8 ms |
+| The same, while another such queue waits on it | 15 ms |
+| Recording a whole queue of 4,000 writers | 3 s |
+| An abort or a pass in a loop of 3, with 200,000 waiting on one member | under 0.1 ms |
+| An abort in a loop of 1,000, with 2,000 waiting on every member | 10 ms |
+| Breaking a loop of 200,000 transactions | 0.1 s |
+| Aborting 1,000 readers that are queued behind 1,000 writers | 0.3 s |
+| Letting those readers pass instead, which begins a million waits | about 3 times that |
 
 ## When memory runs out
 **You get `ErrLost`** if the system refuses a call memory, as it does under `RLIMIT_DATA`: for the waits,
