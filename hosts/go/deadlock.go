@@ -142,6 +142,9 @@ type Breaker struct {
 // New returns a Breaker, which has to be closed. A job that has been retried patience times is
 // protected, and from then on only loses to older jobs that are protected too. Patience is also
 // the most calls in which one wait can be passed.
+//
+// In a crowd, too low a patience causes more aborts, even for the unluckiest job. README.md says how
+// to choose it.
 func New(patience uint32) (*Breaker, error) {
 	b := &Breaker{state: (*C.State)(C.calloc(1, C.sizeof_State))}
 	if b.state == nil {

@@ -8,7 +8,7 @@ import (
 )
 
 func Example() {
-	breaker, err := deadlock.New(3) // A job is protected after 3 retries.
+	breaker, err := deadlock.New(3) // A job is protected after 3 retries. A crowd needs more.
 	if err != nil {
 		log.Fatal(err)
 	}
