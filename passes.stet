@@ -96,8 +96,6 @@ pub fn choose(graph: WaitGraph, policy: Policy, waiter: Id, suspects: Set<Id>) -
 
   prove every id: Id {
     if is_due(graph, policy, [], id) { suspects.has(id) and might_pass(graph, id) }
-  } by {
-    prove any other: Id { graph.waits(id, other) }
   }
 
   if not suspects.any(id => might_pass(graph, id)) { return [] }

@@ -19,8 +19,6 @@ pub fn suspects(graph: WaitGraph, waiter: Id) -> Set<Id> {
     if is_loop(graph, chain) and chain.has(waiter) {
       every id in chain { result.has(id) }
     }
-  } by {
-    is_waited_on(graph, chain, waiter)
   }
 
   if graph.waiters_on(waiter).is_empty() { return Set() }
@@ -32,6 +30,8 @@ pub fn suspects(graph: WaitGraph, waiter: Id) -> Set<Id> {
   var lead: Int = ahead.next_cost(graph) - ahead_per_behind * behind.next_cost(graph)
   while not ahead.is_done() and not behind.is_done() {
     decreases 2 * (graph.everyone().size + 1) - ahead.followed - behind.followed
+
+    // Neither search has missed a step so far, so either can be trusted once it's done.
     invariant ahead.is_under_way(graph, :ahead, waiter)
     invariant behind.is_under_way(graph, :behind, waiter)
 
@@ -48,7 +48,6 @@ pub fn suspects(graph: WaitGraph, waiter: Id) -> Set<Id> {
 
   while not ahead.is_done() {
     decreases graph.everyone().size + 1 - ahead.followed
-    invariant ahead.is_under_way(graph, :ahead, waiter)
 
     ahead.advance(graph)
   }

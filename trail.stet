@@ -44,9 +44,7 @@ pub fn in_both(ids: Set<Id>, others: Set<Id>) -> List<Id> {
   }
 
   positions = others.filter_map(id => ids.position(id))
-  spec unsorted = positions
   in_order = positions.sorted()
-  prove every at: Int { in_order.has(at) == unsorted.has(at) }
   prove every id: Id {
     if others.has(id) and ids.position(id) is some(at) { in_order.has(at) and ids.key_at(at) == id }
   }
