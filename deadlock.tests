@@ -37,6 +37,20 @@ test "a wait is for all that it names, though one of them is free or has finishe
     == [Abort { victim: 2, chain: [2, 1] }]
 }
 
+test "the cheapest of each loop go, though another group would lose less" {
+  var breaker = Breaker(3)
+  for id in u64(4)..=6 {
+    expect breaker.wait(Transaction { id, job: id, work: 10 }, [1]).is_empty()
+  }
+
+  for id in u64(2)..=3 {
+    expect breaker.wait(Transaction { id, job: id, work: 11 }, [4, 5, 6]).is_empty()
+  }
+
+  aborts = breaker.wait(Transaction { id: 1, job: 1, work: 31 }, [2, 3])
+  expect aborts.map(abort => abort.victim).sorted() == [4, 5, 6]
+}
+
 test "a victim can't wait again until it has finished" {
   var breaker = after_deadlock()
   breaker.stop_waiting(1)

@@ -124,3 +124,47 @@ test "nobody passes that's no longer in a loop, or never was" {
   expect queued(edit breaker, working(1, 40), [5], [])
     == ["let 3 pass to break 1 -> 5 -> 4 -> 3 -> 2 -> 1"]
 }
+
+test "a victim that was ahead is a holder until it finishes" {
+  var breaker = Breaker(3)
+  expect queued(edit breaker, working(2, 0), [1], []).is_empty()
+  expect queued(edit breaker, working(9, 0), [8], []).is_empty()
+  expect queued(edit breaker, working(3, 50), [], [2, 9]).is_empty()
+  expect queued(edit breaker, working(8, 5), [9], []) == ["abort 9 to break 8 -> 9 -> 8"]
+  has_finished = each(false, true)
+  if has_finished { breaker.finish(9) }
+
+  action = if has_finished { "let 3 pass" } else { "abort 2" }
+  expect queued(edit breaker, working(1, 40), [3], []) == ["{action} to break 1 -> 3 -> 2 -> 1"]
+}
+
+test "a plain wait makes a holder of one that was ahead, until the next queued wait" {
+  var breaker = opening()
+  expect plain(edit breaker, working(3, 50), [2]).is_empty()
+  queues_again = each(false, true)
+  if queues_again {
+    expect queued(edit breaker, working(3, 50), [], [2]).is_empty()
+  }
+
+  action = if queues_again { "let 3 pass" } else { "abort 2" }
+  expect queued(edit breaker, working(1, 40), [3], []) == ["{action} to break 1 -> 3 -> 2 -> 1"]
+}
+
+test "a refused wait, or a stranger that stops and finishes, leaves a queue as it was" {
+  var breaker = opening()
+  expect breaker.wait_queued(Transaction { ..working(3, 0), job: 0 }, [2], []) fails :no_job
+  breaker.stop_waiting(77)
+  breaker.finish(77)
+  expect queued(edit breaker, working(1, 40), [3], []) == ["let 3 pass to break 1 -> 3 -> 2 -> 1"]
+}
+
+test "one that was passed and reports again only waits on the passer if it names it" {
+  var breaker = after_pass()
+  names_passer = each(true, false)
+  holders: List<Id> = if names_passer { [1, 3] } else { [1] }
+  expect queued(edit breaker, working(2, 0), holders, []).is_empty()
+  breaker.finish(1)
+
+  answer: List<Text> = if names_passer { ["abort 2 to break 3 -> 2 -> 3"] } else { [] }
+  expect queued(edit breaker, working(3, 60), [2], []) == answer
+}

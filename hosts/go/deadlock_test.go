@@ -96,6 +96,51 @@ func TestErrors(t *testing.T) {
 	}
 }
 
+func TestABreakerSharesNothingWithItsCallerOrAnotherBreaker(t *testing.T) {
+	first, second, holders := newBreaker(t), newBreaker(t), []ID{2}
+	expectAborts(t, wait(t, first, Transaction{ID: 1, Job: 1}, holders...), "[]")
+	holders[0] = 7
+	expectAborts(t, wait(t, second, Transaction{ID: 2, Job: 2}, 1), "[]")
+	earlier := wait(t, first, Transaction{ID: 2, Job: 2}, 1)
+	expectAborts(t, earlier, "[abort 2 to break 2 -> 1 -> 2]")
+
+	must(t, first.Finish(2))
+	expectAborts(t, wait(t, first, Transaction{ID: 5, Job: 5}, 1), "[]")
+	expectAborts(t, wait(t, first, Transaction{ID: 1, Job: 1}, 5), "[abort 5 to break 1 -> 5 -> 1]")
+	first.Close()
+	expectAborts(t, earlier, "[abort 2 to break 2 -> 1 -> 2]")
+}
+
+func TestEveryCallFailsOnABreakerThatIsNotOpen(t *testing.T) {
+	closed := newBreaker(t)
+	wait(t, closed, Transaction{ID: 2, Job: 2}, 1)
+	closed.Close()
+	for name, b := range map[string]*Breaker{"closed": closed, "not from New": {}} {
+		t.Run(name, func(t *testing.T) {
+			expectClosed := func() {
+				for _, waiter := range []Transaction{{ID: 1, Job: 1}, {ID: 1}} {
+					if aborts, err := b.Wait(waiter, 2); err != ErrClosed || aborts != nil {
+						t.Errorf("Wait(%+v) = %v, %v", waiter, aborts, err)
+					}
+					passes, aborts, err := b.WaitQueued(waiter, nil, []ID{2})
+					if err != ErrClosed || passes != nil || aborts != nil {
+						t.Errorf("WaitQueued(%+v) = %v, %v, %v", waiter, passes, aborts, err)
+					}
+				}
+				if stopping, finishing := b.StopWaiting(1), b.Finish(1); stopping != ErrClosed || finishing != ErrClosed {
+					t.Errorf("StopWaiting() = %v, and Finish() = %v", stopping, finishing)
+				}
+				if idle, err := b.IsIdle(); idle || err != ErrClosed {
+					t.Errorf("IsIdle() = %v, %v", idle, err)
+				}
+			}
+			expectClosed()
+			b.Close()
+			expectClosed()
+		})
+	}
+}
+
 func TestRunningOutOfMemoryIsAnError(t *testing.T) {
 	b := newBreaker(t)
 	b.state.heap.limit = 1 << 20
