@@ -10,11 +10,11 @@ must terminate
 
 part proofs/deadlock
 
-import ./loops { all_loops_have, is_loop }
+import ./loops { all_loops_have, covers_loops, is_loop }
 import ./passes { has_passer, is_passed }
 import ./policy { Policy }
 import ./search
-import ./victims
+import ./victims { has_victim }
 import ./waits { WaitGraph }
 
 pub type Id = policy.Id
@@ -79,6 +79,49 @@ spec fn Breaker.remembers(self, id: Id) -> Bool {
     }
 }
 
+// README.md's table of errors, for claims. A plain wait has nobody `ahead`.
+spec fn Breaker.refusal(self, waiter: Transaction, holders: [Id], ahead: [Id]) -> Refusal? {
+  if @aborted.has(waiter.id) { return :already_aborted }
+  if (holders + ahead).has(waiter.id) { return :waits_on_itself }
+  if waiter.job == 0 { :no_job } else { none }
+}
+
+// What a wait of either kind leaves on record. `reported` is the graph of `before` with that wait.
+// The passers' and the victims' waits have ended, and no others have. Only the passed gain any.
+spec fn Breaker.has_carried_out(
+  self,
+  before: Breaker,
+  reported: WaitGraph,
+  granted: [Pass],
+  aborts: [Abort],
+) -> Bool {
+  @policy == before.policy
+    and every id: Id {
+      @aborted.has(id) == (before.aborted.has(id) or has_victim(aborts, id))
+    }
+    and every id: Id {
+      @report(id)
+        == if @aborted.has(id) or has_passer(granted, id) { none } else { reported.report(id) }
+    }
+    and every a: Id, b: Id {
+      @graph.waits(a, b)
+        == (@report(a) is not none
+          and (reported.waits(a, b) or (has_passer(granted, b) and reported.is_behind(b, a))))
+    }
+    and every a: Id, b: Id {
+      @graph.is_behind(a, b)
+        == (reported.is_behind(a, b) and @report(a) is not none and @report(b) is not none)
+    }
+    and every id: Id {
+      @graph.times_passed(id)
+        == if @report(id) is none {
+          0
+        } else {
+          before.graph.times_passed(id) + if is_passed(reported, granted, id) { 1 } else { 0 }
+        }
+    }
+}
+
 // A job that has been retried `patience` times is protected, and from then on only loses to older
 // jobs that are protected too. A wait can be passed in `patience` calls.
 export fn Breaker.new(patience: u32) -> Breaker {
@@ -95,79 +138,18 @@ export fn Breaker.new(patience: u32) -> Breaker {
 // A wait is for all that it names. A wait for any one of several, such as for a pooled connection,
 // mustn't be reported, or a transaction that isn't stuck could be aborted.
 export fn Breaker.wait(edit self, waiter: Transaction, holders: [Id]) -> List<Abort> fails Refusal {
-  // All that has been reported, including this wait, before anyone is aborted.
-  spec reported = with_wait(old @graph, waiter, holders)
+  spec refusal = (old self).refusal(waiter, holders, [])
+  spec reported = with_wait(old @graph, waiter, holders, [])
 
-  claim fails == ((old @aborted).has(waiter.id) or holders.has(waiter.id) or waiter.job == 0)
-  claim if (old @aborted).has(waiter.id) { fails :already_aborted }
-  claim if fails :already_aborted { (old @aborted).has(waiter.id) }
-  claim if fails :waits_on_itself { holders.has(waiter.id) }
-  claim if fails :no_job { not holders.has(waiter.id) }
-  claim if fails { identical(self, old self) }
-  claim @policy == old @policy
-
-  claim if succeeds { victims.are_all_needed(reported, waiter.id, result) }
-  claim if succeeds { victims.are_fair(reported, @policy, waiter.id, result) }
-  claim if succeeds {
-    victims.cost_no_more_than_one(reported, @policy, waiter.id, result)
-  }
-
+  claim fails == (refusal is not none)
+  claim if fails Refusal(reason) { refusal == reason and identical(self, old self) }
+  claim if succeeds { victims.are_right(reported, @policy, waiter.id, result) }
   claim if succeeds { victims.lose_to_rivals(reported, @policy, result) }
-
-  // The victims' waits end, and no others do.
-  claim if succeeds {
-    every id: Id {
-      @aborted.has(id) == ((old @aborted).has(id) or any abort in result { abort.victim == id })
-    }
-  }
-
-  claim if succeeds {
-    every a: Id, b: Id {
-      @graph.waits(a, b) == (reported.waits(a, b) and not @aborted.has(a))
-    }
-  }
-
-  claim if succeeds {
-    every id: Id {
-      @graph.report(id) == if @aborted.has(id) { none } else { reported.report(id) }
-    }
-  }
-
-  // All that it names are holders, and so are the victims. Nobody else's place or count changes.
-  claim if succeeds {
-    every a: Id, b: Id {
-      @graph.is_behind(a, b)
-        == ((old @graph).is_behind(a, b)
-          and a != waiter.id
-          and not @aborted.has(a)
-          and not @aborted.has(b))
-    }
-  }
-
-  claim if succeeds {
-    every id: Id {
-      @graph.times_passed(id) == if @aborted.has(id) { 0 } else { (old @graph).times_passed(id) }
-    }
-  }
+  claim if succeeds { @has_carried_out(old self, reported, [], result) }
 
   @check(waiter, holders, [])
-
-  // There was no loop before this call, so any loop now goes through a new wait of the waiter's. A
-  // queue reports again each time that it moves up, and that mustn't cost a search.
-  adds_a_wait = holders.any(holder => not @graph.waits(waiter.id, holder))
-  @graph.set_waits(waiter, holders)
-  prove every chain: List<Id> { adds_a_wait or not is_loop(@graph, chain) } by {
-    prove not is_loop(old @graph, chain)
-  }
-
-  aborts = if adds_a_wait { victims.choose(@graph, @policy, waiter.id) } else { [] }
-  spec tangled = @graph
-  prove all_loops_have(tangled, waiter.id) by { loops_are_new(old @graph, tangled, waiter.id) }
-  prove every id: Id { not tangled.waits(id, id) } by { prove not is_loop(old @graph, [id]) }
-  victims.abort_all(edit @graph, edit @aborted, aborts)
-
-  proof no_loop_is_left(tangled, waiter.id, aborts, @graph)
-  aborts
+  suspects = record(edit @graph, waiter, holders, [])
+  abort_victims(edit @graph, edit @aborted, @policy, waiter.id, suspects)
 }
 
 // Like `wait`, for a waiter that's also queued behind the conflicting requests of those `ahead`.
@@ -177,152 +159,43 @@ export fn Breaker.wait(edit self, waiter: Transaction, holders: [Id]) -> List<Ab
 // This wait too is for all that it names, so a wait for any one of several mustn't be reported.
 export fn Breaker.wait_queued(edit self, waiter: Transaction, holders: [Id], ahead: [Id]) -> Remedy
     fails Refusal {
-  // All that has been reported, including this wait, before anyone passes.
-  spec reported = with_queued_wait(old @graph, waiter, holders, ahead)
-  spec names_itself = holders.has(waiter.id) or ahead.has(waiter.id)
+  spec refusal = (old self).refusal(waiter, holders, ahead)
+  spec reported = with_wait(old @graph, waiter, holders, ahead)
 
-  claim fails == ((old @aborted).has(waiter.id) or names_itself or waiter.job == 0)
-  claim if (old @aborted).has(waiter.id) { fails :already_aborted }
-  claim if fails :already_aborted { (old @aborted).has(waiter.id) }
-  claim if fails :waits_on_itself { names_itself }
-  claim if fails :no_job { not names_itself }
-  claim if fails { identical(self, old self) }
-  claim @policy == old @policy
-
+  claim fails == (refusal is not none)
+  claim if fails Refusal(reason) { refusal == reason and identical(self, old self) }
   claim if succeeds {
-    passes.are_in_turn(reported, @policy, waiter.id, result.passes)
+    passes.are_right(reported, @policy, waiter.id, result.passes)
+  }
+
+  claim if succeeds { passes.take_no_held_lock(reported, result.passes) }
+
+  // The loops that are left are broken just as a plain wait's are, and no pass could have done it.
+  claim if succeeds {
+    victims.are_right(with_passes(reported, result.passes), @policy, waiter.id, result.aborts)
   }
 
   claim if succeeds {
-    every id: Id { not passes.is_due(reported, @policy, result.passes, id) }
-  }
-
-  // No lock is given out that's held against the passer, or that a rival was just given.
-  claim if succeeds {
-    every pass in result.passes {
-      every id: Id {
-        if reported.waits(pass.passer, id) {
-          reported.is_behind(pass.passer, id)
-            and reported.report(id) is not none
-            and not has_passer(result.passes, id)
-        }
-      }
+    every abort in result.aborts {
+      passes.none_may_pass(with_passes(reported, result.passes), @policy, abort.chain)
     }
-  }
-
-  // The loops that are left are broken just as a plain wait's are.
-  claim if succeeds {
-    victims.are_all_needed(with_passes(reported, result.passes), waiter.id, result.aborts)
-  }
-
-  claim if succeeds {
-    victims.are_fair(with_passes(reported, result.passes), @policy, waiter.id, result.aborts)
-  }
-
-  claim if succeeds {
-    victims.cost_no_more_than_one(
-      with_passes(reported, result.passes),
-      @policy,
-      waiter.id,
-      result.aborts,
-    )
   }
 
   claim if succeeds { victims.lose_to_rivals(reported, @policy, result.aborts) }
-
-  // Nobody is aborted for a loop that a pass could have broken.
   claim if succeeds {
-    every abort in result.aborts {
-      every id in abort.chain {
-        not passes.may_pass(with_passes(reported, result.passes), @policy, id)
-      }
-    }
-  }
-
-  // The passers' and the victims' waits end, and no others do. Only the passed gain any.
-  claim if succeeds {
-    every id: Id {
-      @aborted.has(id)
-        == ((old @aborted).has(id) or any abort in result.aborts { abort.victim == id })
-    }
-  }
-
-  claim if succeeds {
-    every id: Id {
-      @graph.report(id)
-        == if @aborted.has(id) or has_passer(result.passes, id) {
-          none
-        } else {
-          reported.report(id)
-        }
-    }
-  }
-
-  claim if succeeds {
-    every a: Id, b: Id {
-      @graph.waits(a, b)
-        == (@graph.report(a) is not none
-          and (reported.waits(a, b) or (has_passer(result.passes, b) and reported.is_behind(b, a))))
-    }
-  }
-
-  claim if succeeds {
-    every a: Id, b: Id {
-      @graph.is_behind(a, b)
-        == (reported.is_behind(a, b)
-          and @graph.report(a) is not none
-          and @graph.report(b) is not none)
-    }
-  }
-
-  claim if succeeds {
-    every id: Id {
-      @graph.times_passed(id)
-        == if @graph.report(id) is none {
-          0
-        } else {
-          (old @graph).times_passed(id) + if is_passed(reported, result.passes, id) { 1 } else { 0 }
-        }
-    }
+    @has_carried_out(old self, reported, result.passes, result.aborts)
   }
 
   @check(waiter, holders, ahead)
-
-  // As in `wait`, only a new wait can close a loop. Whether it's on a holder makes no difference.
-  adds_a_wait = holders.any(id => not @graph.waits(waiter.id, id))
-    or ahead.any(id => not @graph.waits(waiter.id, id))
-  @graph.set_queued_waits(waiter, holders, ahead)
-  spec tangled = @graph
-  prove all_loops_have(tangled, waiter.id) by { loops_are_new(old @graph, tangled, waiter.id) }
-  prove every chain: List<Id> { adds_a_wait or not is_loop(@graph, chain) } by {
-    prove not is_loop(old @graph, chain)
+  var suspects = record(edit @graph, waiter, holders, ahead)
+  if suspects.is_empty() {
+    proof needs_no_remedy(@graph, @policy, waiter.id, suspects)
+    return Remedy {}
   }
 
-  suspects = if adds_a_wait { search.suspects(@graph, waiter.id) } else { Set() }
-  granted = passes.choose(@graph, @policy, waiter.id, suspects)
-  prove every id: Id { not tangled.waits(id, id) } by { prove not is_loop(old @graph, [id]) }
-  proof passes.are_safe(tangled, @policy, waiter.id, granted)
-  passed = passes.grant(edit @graph, granted)
-  spec rest = @graph
-  proof passes.leave_only_aborts(tangled, @policy, waiter.id, granted, rest)
-  prove every id: Id { not rest.waits(id, id) } by { prove not is_loop(old @graph, [id]) }
-
-  prove every chain: List<Id> { not (suspects.is_empty() and is_loop(rest, chain)) } by {
-    prove not (suspects.is_empty() and is_loop(tangled, chain))
-  }
-
-  aborts = if suspects.is_empty() { [] } else { victims.choose(@graph, @policy, waiter.id) }
-  prove every abort in aborts {
-    every id in abort.chain {
-      rest.report(id) is not none and rest.report(id) == tangled.report(id)
-    }
-  }
-
-  prove victims.lose_to_rivals(rest, @policy, aborts)
-  prove victims.lose_to_rivals(tangled, @policy, aborts)
-  victims.abort_all(edit @graph, edit @aborted, aborts)
+  (granted, passed) = grant_passes(edit @graph, @policy, waiter.id, edit suspects)
+  aborts = abort_victims(edit @graph, edit @aborted, @policy, waiter.id, suspects)
   @graph.count_passed(passed)
-  proof no_loop_is_left(rest, waiter.id, aborts, @graph)
   Remedy { passes: granted, aborts }
 }
 
@@ -332,25 +205,95 @@ fn Breaker.check(self, waiter: Transaction, holders: [Id], ahead: [Id]) {
   if waiter.job == 0 { fail Refusal.no_job }
 }
 
-// Lets a claim speak of the graph as it is partway through `wait`.
-fn with_wait(graph: WaitGraph, waiter: Transaction, holders: [Id]) -> WaitGraph {
-  var next = graph
-  next.set_waits(waiter, holders)
-  next
+// Records a wait, and returns those that could be in a loop that it closes.
+//
+// This and the next two take a Breaker's fields, since its claims don't hold while a loop stands.
+fn record(edit graph: WaitGraph, waiter: Transaction, holders: [Id], ahead: [Id]) -> Set<Id> {
+  proved require every chain: List<Id> { not is_loop(graph, chain) }
+  proved require not holders.has(waiter.id) and not ahead.has(waiter.id)
+
+  claim identical(graph, with_wait(old graph, waiter, holders, ahead))
+  claim is_tangled_by(graph, waiter.id, result)
+
+  // There was no loop before this call, so any loop now goes through a new wait of the waiter's. A
+  // queue reports again each time that it moves up, and that mustn't cost a search.
+  adds_a_wait = holders.any(id => not graph.waits(waiter.id, id))
+    or ahead.any(id => not graph.waits(waiter.id, id))
+  graph.set_queued_waits(waiter, holders, ahead)
+  proof loops_are_new(old graph, graph, waiter.id)
+  if adds_a_wait { search.suspects(graph, waiter.id) } else { Set() }
 }
 
-// These two do the same for `wait_queued`.
-fn with_queued_wait(
-  graph: WaitGraph,
-  waiter: Transaction,
-  holders: [Id],
-  ahead: [Id],
-) -> WaitGraph {
+// Breaks the loops that passes can, and leaves `suspects` with those that could be in the rest.
+// Returns the passes, and those that were passed.
+fn grant_passes(
+  edit graph: WaitGraph,
+  policy: Policy,
+  waiter: Id,
+  edit suspects: Set<Id>,
+) -> (List<Pass>, Set<Id>) {
+  proved require is_tangled_by(graph, waiter, suspects)
+
+  claim passes.are_right(old graph, policy, waiter, result.0)
+  claim passes.take_no_held_lock(old graph, result.0)
+  claim identical(graph, with_passes(old graph, result.0))
+  claim passes.are_granted(old graph, result.0, graph)
+  claim every id: Id {
+    if not has_passer(result.0, id) { result.1.has(id) == is_passed(old graph, result.0, id) }
+  }
+
+  claim every id: Id {
+    if result.1.has(id) { graph.times_passed(id) < policy.patience }
+  }
+
+  claim is_tangled_by(graph, waiter, suspects)
+  claim every chain: List<Id> {
+    if is_loop(graph, chain) { passes.none_may_pass(graph, policy, chain) }
+  }
+
+  granted = passes.choose(graph, policy, waiter, suspects)
+  proof passes.are_safe(graph, policy, waiter, granted)
+  passed = passes.grant(edit graph, granted)
+  proof passes.leave_only_aborts(old graph, policy, waiter, granted, graph)
+
+  // Passes usually leave no loop, and a new search shows that sooner than ranking the old suspects.
+  if not granted.is_empty() { suspects = search.suspects(graph, waiter) }
+  (granted, passed)
+}
+
+// Breaks every loop, and returns the aborts that do it.
+fn abort_victims(
+  edit graph: WaitGraph,
+  edit aborted: Set<Id>,
+  policy: Policy,
+  waiter: Id,
+  suspects: Set<Id>,
+) -> List<Abort> {
+  proved require is_tangled_by(graph, waiter, suspects)
+
+  claim victims.are_right(old graph, policy, waiter, result)
+  claim victims.lose_to_rivals(old graph, policy, result)
+  claim victims.are_ended(old graph, result, graph)
+  claim every id: Id {
+    aborted.has(id) == ((old aborted).has(id) or has_victim(result, id))
+  }
+
+  claim every chain: List<Id> { not is_loop(graph, chain) }
+
+  aborts = victims.choose(graph, policy, waiter, suspects)
+  victims.abort_all(edit graph, edit aborted, aborts)
+  proof no_loop_is_left(old graph, waiter, aborts, graph)
+  aborts
+}
+
+// Lets a claim speak of the graph as it is once a wait is recorded, before any pass or abort.
+fn with_wait(graph: WaitGraph, waiter: Transaction, holders: [Id], ahead: [Id]) -> WaitGraph {
   var next = graph
   next.set_queued_waits(waiter, holders, ahead)
   next
 }
 
+// The same once the passes are granted, before any abort.
 fn with_passes(graph: WaitGraph, granted: [Pass]) -> WaitGraph {
   var next = graph
   _ = passes.grant(edit next, granted)

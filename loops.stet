@@ -20,6 +20,15 @@ pub spec fn all_loops_have(graph: WaitGraph, waiter: Id) -> Bool {
   }
 }
 
+// `ids` has everyone that's in a loop through `waiter`, and maybe others.
+pub spec fn covers_loops(graph: WaitGraph, waiter: Id, ids: Set<Id>) -> Bool {
+  every chain: List<Id> {
+    if is_loop(graph, chain) and chain.has(waiter) {
+      every id in chain { ids.has(id) }
+    }
+  }
+}
+
 // Lets a claim cover the chains that proofs build, which needn't fit in a List.
 pub spec data Route { ids: List<Id> }
 

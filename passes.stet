@@ -2,7 +2,7 @@
 
 part proofs/passes
 
-import ./loops { all_loops_have, is_loop, search_reaches_all }
+import ./loops { all_loops_have, covers_loops, is_loop, search_reaches_all }
 import ./policy { Id, Policy, Transaction }
 import ./routes { Routes, never_repeats }
 import ./trail { Trail, in_both }
@@ -26,7 +26,7 @@ pub spec fn is_passed(graph: WaitGraph, passes: [Pass], id: Id) -> Bool {
 }
 
 // `id` has no holder, and nobody ahead of it has used up their patience.
-pub spec fn may_pass(graph: WaitGraph, policy: Policy, id: Id) -> Bool {
+spec fn may_pass(graph: WaitGraph, policy: Policy, id: Id) -> Bool {
   every other: Id {
     if graph.waits(id, other) {
       graph.is_behind(id, other) and graph.times_passed(other) < policy.patience
@@ -34,7 +34,12 @@ pub spec fn may_pass(graph: WaitGraph, policy: Policy, id: Id) -> Bool {
   }
 }
 
-// The same after some passes, each of which has become a holder for those behind and ahead of it.
+pub spec fn none_may_pass(graph: WaitGraph, policy: Policy, chain: [Id]) -> Bool {
+  every id in chain { not may_pass(graph, policy, id) }
+}
+
+// Like `may_pass` after some passes, each of which has become a holder for those behind and ahead
+// of it.
 spec fn may_still_pass(graph: WaitGraph, policy: Policy, earlier: [Pass], id: Id) -> Bool {
   may_pass(graph, policy, id) and every pass in earlier {
     not graph.waits(id, pass.passer) and not graph.is_behind(pass.passer, id)
@@ -46,7 +51,7 @@ spec fn still_stands(graph: WaitGraph, earlier: [Pass], chain: [Id]) -> Bool {
 }
 
 // After some passes, `id` is in a loop and may pass.
-pub spec fn is_due(graph: WaitGraph, policy: Policy, earlier: [Pass], id: Id) -> Bool {
+spec fn is_due(graph: WaitGraph, policy: Policy, earlier: [Pass], id: Id) -> Bool {
   may_still_pass(graph, policy, earlier, id)
     and any chain: List<Id> { still_stands(graph, earlier, chain) and chain.has(id) }
 }
@@ -74,8 +79,27 @@ spec fn comes_next(
     }
 }
 
-pub spec fn are_in_turn(graph: WaitGraph, policy: Policy, waiter: Id, passes: [Pass]) -> Bool {
+spec fn are_in_turn(graph: WaitGraph, policy: Policy, waiter: Id, passes: [Pass]) -> Bool {
   every i in 0..passes.size { comes_next(graph, policy, waiter, passes[..i], passes[i]) }
+}
+
+// Each pass is made in its turn, until nobody is due.
+pub spec fn are_right(graph: WaitGraph, policy: Policy, waiter: Id, passes: [Pass]) -> Bool {
+  are_in_turn(graph, policy, waiter, passes)
+    and every id: Id { not is_due(graph, policy, passes, id) }
+}
+
+// No lock is given out that's held against the passer, or that a rival was just given.
+pub spec fn take_no_held_lock(graph: WaitGraph, passes: [Pass]) -> Bool {
+  every pass in passes {
+    every id: Id {
+      if graph.waits(pass.passer, id) {
+        graph.is_behind(pass.passer, id)
+          and graph.report(id) is not none
+          and not has_passer(passes, id)
+      }
+    }
+  }
 }
 
 // Returns the passes for the loops through `waiter`, in order. `suspects` has everyone in those
@@ -84,15 +108,9 @@ pub spec fn are_in_turn(graph: WaitGraph, policy: Policy, waiter: Id, passes: [P
 // A pass only adds waits on its passer, which no longer waits. So it never puts anyone in a loop or
 // lets anyone pass, and each candidate only has to be looked at once.
 pub fn choose(graph: WaitGraph, policy: Policy, waiter: Id, suspects: Set<Id>) -> List<Pass> {
-  proved require all_loops_have(graph, waiter)
-  proved require every chain: List<Id> {
-    if is_loop(graph, chain) {
-      every id in chain { suspects.has(id) }
-    }
-  }
+  proved require all_loops_have(graph, waiter) and covers_loops(graph, waiter, suspects)
 
-  claim are_in_turn(graph, policy, waiter, result)
-  claim every id: Id { not is_due(graph, policy, result, id) }
+  claim are_right(graph, policy, waiter, result)
 
   prove every id: Id {
     if is_due(graph, policy, [], id) { suspects.has(id) and might_pass(graph, id) }

@@ -1,6 +1,6 @@
 // Finds out whether a wait has closed a loop, by searching both ways from the waiter.
 
-import ./loops { is_loop, is_waited_on, search_is_bounded, search_reaches_all }
+import ./loops { covers_loops, is_loop, is_waited_on, search_is_bounded, search_reaches_all }
 import ./policy { Id }
 import ./trail { Direction, is_step, steps }
 import ./waits { WaitGraph }
@@ -15,11 +15,7 @@ const ahead_per_behind = 4
 // Either search alone can rule a loop out, so they take turns until one of them runs out. With no
 // loop, that takes time in proportion to the smaller side, however large the other is.
 pub fn suspects(graph: WaitGraph, waiter: Id) -> Set<Id> {
-  claim every chain: List<Id> {
-    if is_loop(graph, chain) and chain.has(waiter) {
-      every id in chain { result.has(id) }
-    }
-  }
+  claim covers_loops(graph, waiter, result)
 
   if graph.waiters_on(waiter).is_empty() { return Set() }
 

@@ -3,9 +3,8 @@
 part proofs/background, proofs/victims
 
 import ./bottlenecks
-import ./loops { is_in_every_loop, is_loop, is_waited_on, search_reaches_all }
+import ./loops { covers_loops, is_in_every_loop, is_loop, is_waited_on, search_reaches_all }
 import ./policy { Id, Policy, Transaction, rank_follows_the_rule }
-import ./search
 import ./spared { Spared }
 import ./waits { WaitGraph }
 
@@ -19,7 +18,7 @@ pub data Abort {
 
 // Each victim is in a real loop that begins with `waiter`, that names nobody twice, and that no
 // other abort breaks.
-pub spec fn are_all_needed(graph: WaitGraph, waiter: Id, aborts: [Abort]) -> Bool {
+spec fn are_all_needed(graph: WaitGraph, waiter: Id, aborts: [Abort]) -> Bool {
   every i, abort in aborts {
     is_loop(graph, abort.chain)
       and abort.chain[0] == waiter
@@ -66,7 +65,7 @@ spec fn work_of(graph: WaitGraph, aborts: [Abort]) -> Int {
   aborts.sum(abort => graph.report(abort.victim)?.work else 0)
 }
 
-pub spec fn is_background(graph: WaitGraph, id: Id) -> Bool {
+spec fn is_background(graph: WaitGraph, id: Id) -> Bool {
   graph.report(id) is some(report) and report.is_background
 }
 
@@ -109,7 +108,7 @@ spec fn is_worth_going_alone(graph: WaitGraph, policy: Policy, waiter: Id, id: I
 
 // Of those for whom that's worth it, the cheapest goes alone. If there's nobody, each victim is its
 // chain's cheapest.
-pub spec fn are_fair(graph: WaitGraph, policy: Policy, waiter: Id, aborts: [Abort]) -> Bool {
+spec fn are_fair(graph: WaitGraph, policy: Policy, waiter: Id, aborts: [Abort]) -> Bool {
   if any id: Id { is_worth_going_alone(graph, policy, waiter, id) } {
     aborts.size == 1
       and is_worth_going_alone(graph, policy, waiter, aborts[0].victim)
@@ -123,7 +122,7 @@ pub spec fn are_fair(graph: WaitGraph, policy: Policy, waiter: Id, aborts: [Abor
 
 // No more is lost than by aborting any one unprotected transaction that would have done. Any
 // ordinary loss is worse than any background one.
-pub spec fn cost_no_more_than_one(
+spec fn cost_no_more_than_one(
   graph: WaitGraph,
   policy: Policy,
   waiter: Id,
@@ -139,6 +138,14 @@ pub spec fn cost_no_more_than_one(
         }
     }
   }
+}
+
+// The aborts break every loop, none is needless, and their victims are those that README.md names.
+pub spec fn are_right(graph: WaitGraph, policy: Policy, waiter: Id, aborts: [Abort]) -> Bool {
+  are_all_needed(graph, waiter, aborts)
+    and break_all_loops(graph, waiter, aborts)
+    and are_fair(graph, policy, waiter, aborts)
+    and cost_no_more_than_one(graph, policy, waiter, aborts)
 }
 
 // It takes two to deadlock, so every victim loses to somebody. One that has been retried enough
@@ -176,29 +183,33 @@ pub proof fn background_work_is_ignored(
   twin: WaitGraph,
   policy: Policy,
   waiter: Id,
+  suspects: Set<Id>,
+  twin_suspects: Set<Id>,
 ) {
   require are_twins(graph, twin)
+  require covers_loops(graph, waiter, suspects), covers_loops(twin, waiter, twin_suspects)
 
-  claim if choose(graph, policy, waiter) returns ours
-      and choose(twin, policy, waiter) returns theirs {
+  claim if choose(graph, policy, waiter, suspects) returns ours
+      and choose(twin, policy, waiter, twin_suspects) returns theirs {
     every id: Id {
       is_background(graph, id) or has_victim(ours, id) == has_victim(theirs, id)
     }
   }
 
-  if choose(graph, policy, waiter) returns ours and choose(twin, policy, waiter) returns theirs {
+  if choose(graph, policy, waiter, suspects) returns ours
+      and choose(twin, policy, waiter, twin_suspects) returns theirs {
     twins_lose_the_same(graph, twin, policy, waiter, ours, theirs)
   }
 }
 
-// Returns the aborts that break every loop through `waiter`.
-pub fn choose(graph: WaitGraph, policy: Policy, waiter: Id) -> List<Abort> {
-  claim are_all_needed(graph, waiter, result)
-  claim break_all_loops(graph, waiter, result)
-  claim are_fair(graph, policy, waiter, result)
-  claim cost_no_more_than_one(graph, policy, waiter, result)
+// Returns the aborts that break every loop through `waiter`. `suspects` has everyone in those
+// loops.
+pub fn choose(graph: WaitGraph, policy: Policy, waiter: Id, suspects: Set<Id>) -> List<Abort> {
+  proved require covers_loops(graph, waiter, suspects)
 
-  aborts = cheapest_of_each_loop(graph, policy, waiter)
+  claim are_right(graph, policy, waiter, result)
+
+  aborts = cheapest_of_each_loop(graph, policy, waiter, suspects)
   prove every usual: List<Abort> {
     if are_cheapest_of_each_loop(graph, policy, waiter, usual) {
       lose_the_same(graph, usual, aborts)
@@ -250,14 +261,20 @@ fn can_replace(graph: WaitGraph, alone: Transaction, aborts: [Abort]) -> Bool {
 // Going from the highest rank to the lowest, each transaction is spared unless it would complete a
 // loop among those that were spared before it. Breaking one loop at a time would be simpler, but a
 // later abort could then make an earlier one needless.
-fn cheapest_of_each_loop(graph: WaitGraph, policy: Policy, waiter: Id) -> List<Abort> {
+fn cheapest_of_each_loop(
+  graph: WaitGraph,
+  policy: Policy,
+  waiter: Id,
+  suspects: Set<Id>,
+) -> List<Abort> {
+  proved require covers_loops(graph, waiter, suspects)
+
   claim are_cheapest_of_each_loop(graph, policy, waiter, result)
   claim every abort in result { graph.report(abort.victim) is not none }
 
-  reached = search.suspects(graph, waiter)
-  if reached.is_empty() { return [] }
+  if suspects.is_empty() { return [] }
 
-  candidates = ranked(graph, policy, reached)
+  candidates = ranked(graph, policy, suspects)
   var aborts = List<Abort>(), spared = Spared(graph, waiter)
   for at, candidate in reverse candidates {
     invariant spared.is_searched(graph) and spared.waiter == waiter
@@ -289,7 +306,7 @@ fn cheapest_of_each_loop(graph: WaitGraph, policy: Policy, waiter: Id) -> List<A
       any abort in aborts { chain.has(abort.victim) }
     }
   } by {
-    prove every id in chain { reached.has(id) }
+    prove every id in chain { suspects.has(id) }
     if every abort in aborts { not chain.has(abort.victim) } {
       prove every id in chain { graph.report(id) is not none }
       prove every id in chain { spared.has(id) }

@@ -1,3 +1,5 @@
+import ./search
+
 // Each row has a transaction's id, its work and whom it waits on. The last row's wait is the new
 // one, and has the given retries.
 fn aborts_for(rows: [(Id, u64, List<Id>)], retries: u32 = 0) -> List<Abort> {
@@ -8,7 +10,7 @@ fn aborts_for(rows: [(Id, u64, List<Id>)], retries: u32 = 0) -> List<Abort> {
 
   (id, work, holders) = rows[rows.size - 1]
   graph.set_waits(Transaction { id, job: 1, work, retries }, holders)
-  choose(graph, Policy { patience: 3 }, id)
+  choose(graph, Policy { patience: 3 }, id, search.suspects(graph, id))
 }
 
 test "waits that only meet again further on aren't a loop" {

@@ -43,9 +43,7 @@ pub proof fn leave_only_aborts(
   }
 
   claim every chain: List<Id> {
-    if is_loop(after, chain) {
-      every id in chain { not may_pass(after, policy, id) }
-    }
+    if is_loop(after, chain) { none_may_pass(after, policy, chain) }
   }
 
   prove every chain: List<Id> {
