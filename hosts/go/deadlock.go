@@ -16,6 +16,11 @@ typedef struct {
   deadlock_AbortListOrRefusal answer;
   deadlock_RemedyOrRefusal queued_answer;
 } State;
+
+// An abort and a pass are each an ID with a chain, so Go reads a list of either as a list of these.
+typedef struct { uint64_t id; deadlock_U64List chain; } Entry;
+#define IS_ENTRY(T) (sizeof(T) == sizeof(Entry) && offsetof(T, chain) == offsetof(Entry, chain))
+_Static_assert(IS_ENTRY(deadlock_Abort) && IS_ENTRY(deadlock_Pass), "the library's layout has changed");
 */
 import "C"
 
@@ -136,7 +141,7 @@ var (
 type Breaker struct {
 	mu    sync.Mutex
 	state *C.State
-	err   error
+	lost  error // Why the state was lost, if it has been.
 }
 
 // New returns a Breaker, which has to be closed. A job that has been retried patience times is
@@ -150,8 +155,8 @@ func New(patience uint32) (*Breaker, error) {
 	if b.state == nil {
 		return nil, errors.New("deadlock: out of memory")
 	}
-	err := b.call(func(s *C.State) C.deadlock_TryStatus {
-		return C.deadlock_try_Breaker_new(&s.heap, C.uint32_t(patience), &s.breaker)
+	err := b.call(func(s *C.State) error {
+		return statusError(C.deadlock_try_Breaker_new(&s.heap, C.uint32_t(patience), &s.breaker))
 	})
 	if err != nil {
 		b.Close()
@@ -175,28 +180,23 @@ func (b *Breaker) Wait(waiter Transaction, holders ...ID) ([]Abort, error) {
 	report, ids := toReport(waiter), toSlice(holders)
 
 	var aborts []Abort
-	var refusal error
-	err := b.call(func(s *C.State) C.deadlock_TryStatus {
-		status := C.deadlock_try_Breaker_wait(&s.heap, &s.breaker, &report, ids, &s.answer)
-		if status != C.deadlock_RETURNED {
-			return status
+	err := b.call(func(s *C.State) error {
+		answer := &s.answer
+		status := C.deadlock_try_Breaker_wait(&s.heap, &s.breaker, &report, ids, answer)
+		list, err := unpack[C.deadlock_AbortList](status,
+			answer.kind == C.deadlock_AbortListOrRefusal_failed, unsafe.Pointer(&answer.anon0))
+		if err != nil {
+			return err
 		}
-		payload := unsafe.Pointer(&s.answer.anon0)
-		if s.answer.kind == C.deadlock_AbortListOrRefusal_failed {
-			refusal = refusalError(*(*C.deadlock_Refusal)(payload))
-			return status
+		if _, aborts, err = copyRemedy(&C.deadlock_Remedy{aborts: *list}); err != nil {
+			return err
 		}
-		list := (*C.deadlock_AbortList)(payload)
-		if !b.ensureRoom(sizeOfAborts(list)) {
-			return status
-		}
-		aborts = copyAborts(list)
-		return C.deadlock_try_drop_AbortList(&s.heap, list)
+		return statusError(C.deadlock_try_drop_AbortList(&s.heap, list))
 	})
 	if err != nil {
 		return nil, err
 	}
-	return aborts, refusal
+	return aborts, nil
 }
 
 // WaitQueued is like [Breaker.Wait], for a waiter that's also queued behind the conflicting requests
@@ -217,52 +217,46 @@ func (b *Breaker) WaitQueued(waiter Transaction, holders, ahead []ID) ([]Pass, [
 
 	var passes []Pass
 	var aborts []Abort
-	var refusal error
-	err := b.call(func(s *C.State) C.deadlock_TryStatus {
+	err := b.call(func(s *C.State) error {
 		answer := &s.queued_answer
 		status := C.deadlock_try_Breaker_wait_queued(&s.heap, &s.breaker, &report, holderIDs, aheadIDs, answer)
-		if status != C.deadlock_RETURNED {
-			return status
+		remedy, err := unpack[C.deadlock_Remedy](status,
+			answer.kind == C.deadlock_RemedyOrRefusal_failed, unsafe.Pointer(&answer.anon0))
+		if err != nil {
+			return err
 		}
-		payload := unsafe.Pointer(&answer.anon0)
-		if answer.kind == C.deadlock_RemedyOrRefusal_failed {
-			refusal = refusalError(*(*C.deadlock_Refusal)(payload))
-			return status
+		if passes, aborts, err = copyRemedy(remedy); err != nil {
+			return err
 		}
-		remedy := (*C.deadlock_Remedy)(payload)
-		if !b.ensureRoom(sizeOfPasses(&remedy.passes) + sizeOfAborts(&remedy.aborts)) {
-			return status
-		}
-		passes, aborts = copyPasses(&remedy.passes), copyAborts(&remedy.aborts)
-		return C.deadlock_try_drop_Remedy(&s.heap, remedy)
+		return statusError(C.deadlock_try_drop_Remedy(&s.heap, remedy))
 	})
 	if err != nil {
 		return nil, nil, err
 	}
-	return passes, aborts, refusal
+	return passes, aborts, nil
 }
 
 // StopWaiting records that a transaction no longer waits on anyone. Others may still wait on it, and
 // it's a holder for those that were queued behind it.
 func (b *Breaker) StopWaiting(id ID) error {
-	return b.call(func(s *C.State) C.deadlock_TryStatus {
-		return C.deadlock_try_Breaker_stop_waiting(&s.heap, &s.breaker, C.uint64_t(id))
+	return b.call(func(s *C.State) error {
+		return statusError(C.deadlock_try_Breaker_stop_waiting(&s.heap, &s.breaker, C.uint64_t(id)))
 	})
 }
 
 // Finish records that a transaction has committed or rolled back, so that it neither waits nor is
 // waited on.
 func (b *Breaker) Finish(id ID) error {
-	return b.call(func(s *C.State) C.deadlock_TryStatus {
-		return C.deadlock_try_Breaker_finish(&s.heap, &s.breaker, C.uint64_t(id))
+	return b.call(func(s *C.State) error {
+		return statusError(C.deadlock_try_Breaker_finish(&s.heap, &s.breaker, C.uint64_t(id)))
 	})
 }
 
 // IsIdle reports whether nothing is recorded, as should be the case when no transaction is running.
 func (b *Breaker) IsIdle() (bool, error) {
 	var idle C.bool
-	err := b.call(func(s *C.State) C.deadlock_TryStatus {
-		return C.deadlock_try_Breaker_is_idle(&s.heap, &s.breaker, &idle)
+	err := b.call(func(s *C.State) error {
+		return statusError(C.deadlock_try_Breaker_is_idle(&s.heap, &s.breaker, &idle))
 	})
 	return bool(idle), err
 }
@@ -278,52 +272,35 @@ func (b *Breaker) Close() {
 	}
 }
 
-// call gives f sole use of the library's state, and turns its status into an error.
-func (b *Breaker) call(f func(*C.State) C.deadlock_TryStatus) error {
+// call gives f sole use of the library's state. If f returns [ErrLost], so does every later call.
+func (b *Breaker) call(f func(*C.State) error) error {
 	b.mu.Lock()
 	defer b.mu.Unlock()
 	if b.state == nil {
 		return ErrClosed
 	}
-	if b.err != nil {
-		return b.err
+	if b.lost != nil {
+		return b.lost
 	}
 
 	// The reason why a call stopped is kept by its thread.
 	runtime.LockOSThread()
 	defer runtime.UnlockOSThread()
-	if f(b.state) != C.deadlock_RETURNED {
-		b.err = fmt.Errorf("%w: %s", ErrLost, C.GoString(C.deadlock_stopped()))
+	err := f(b.state)
+	if err != nil && errors.Is(err, ErrLost) {
+		// Even if only the copy failed, the waits count on the service having heard that answer.
+		C.deadlock_free_heap(&b.state.heap)
+		*b.state, b.lost = C.State{}, err
 	}
-	return b.err
+	return err
 }
 
-// ensureRoom reports whether Go has room to copy an answer of that many bytes, since running out
-// would end the process. If not, the state is lost: it counts on the service hearing that answer.
-func (b *Breaker) ensureRoom(size uint64) bool {
-	if size == 0 || canAllocate(size) {
-		return true
+// statusError returns [ErrLost] if the library stopped partway through this thread's last call.
+func statusError(status C.deadlock_TryStatus) error {
+	if status == C.deadlock_RETURNED {
+		return nil
 	}
-
-	// Some or all of the copy may fit in memory that Go already has.
-	var stats runtime.MemStats
-	runtime.GC()
-	runtime.ReadMemStats(&stats)
-	if size <= stats.HeapIdle || canAllocate(size-stats.HeapIdle) {
-		return true
-	}
-
-	C.deadlock_free_heap(&b.state.heap)
-	*b.state = C.State{}
-	b.err = fmt.Errorf("%w: out of memory for an answer of %d bytes", ErrLost, size)
-	return false
-}
-
-// canAllocate asks for memory by way of C, which survives a refusal.
-func canAllocate(size uint64) bool {
-	block := C.calloc(1, C.size_t(size))
-	defer C.free(block)
-	return block != nil
+	return fmt.Errorf("%w: %s", ErrLost, C.GoString(C.deadlock_stopped()))
 }
 
 func toReport(waiter Transaction) C.deadlock_Transaction {
@@ -340,38 +317,16 @@ func toSlice(ids []ID) C.deadlock_U64Slice {
 	return C.deadlock_U64Slice{data: (*C.uint64_t)(unsafe.SliceData(ids)), size: C.size_t(len(ids))}
 }
 
-func sizeOfAborts(list *C.deadlock_AbortList) (size uint64) {
-	for _, abort := range unsafe.Slice(list.data, list.size) {
-		size += uint64(unsafe.Sizeof(Abort{})) + uint64(abort.chain.size)*C.sizeof_uint64_t
+// unpack returns the answer to a wait of either kind, which is still in C's memory, or else why there
+// is none. The payload is a union of the answer and a refusal.
+func unpack[Answer any](status C.deadlock_TryStatus, isRefused bool, payload unsafe.Pointer) (*Answer, error) {
+	if err := statusError(status); err != nil {
+		return nil, err
 	}
-	return size
-}
-
-func sizeOfPasses(list *C.deadlock_PassList) (size uint64) {
-	for _, pass := range unsafe.Slice(list.data, list.size) {
-		size += uint64(unsafe.Sizeof(Pass{})) + uint64(pass.chain.size)*C.sizeof_uint64_t
+	if isRefused {
+		return nil, refusalError(*(*C.deadlock_Refusal)(payload))
 	}
-	return size
-}
-
-func copyChain(chain C.deadlock_U64List) []ID {
-	return slices.Clone(unsafe.Slice((*ID)(chain.data), chain.size))
-}
-
-func copyAborts(list *C.deadlock_AbortList) []Abort {
-	aborts := slices.Grow([]Abort(nil), int(list.size))
-	for _, abort := range unsafe.Slice(list.data, list.size) {
-		aborts = append(aborts, Abort{Victim: ID(abort.victim), Chain: copyChain(abort.chain)})
-	}
-	return aborts
-}
-
-func copyPasses(list *C.deadlock_PassList) []Pass {
-	passes := slices.Grow([]Pass(nil), int(list.size))
-	for _, pass := range unsafe.Slice(list.data, list.size) {
-		passes = append(passes, Pass{Passer: ID(pass.passer), Chain: copyChain(pass.chain)})
-	}
-	return passes
+	return (*Answer)(payload), nil
 }
 
 func refusalError(refusal C.deadlock_Refusal) error {
@@ -384,4 +339,57 @@ func refusalError(refusal C.deadlock_Refusal) error {
 		return ErrNoJob
 	}
 	panic(fmt.Sprintf("deadlock: unknown refusal %d", refusal))
+}
+
+// copyRemedy copies an answer into Go's memory, or returns [ErrLost] if there's no room for it.
+func copyRemedy(remedy *C.deadlock_Remedy) ([]Pass, []Abort, error) {
+	if remedy.passes.size == 0 && remedy.aborts.size == 0 {
+		return nil, nil, nil
+	}
+	passes := unsafe.Slice((*C.Entry)(unsafe.Pointer(remedy.passes.data)), remedy.passes.size)
+	aborts := unsafe.Slice((*C.Entry)(unsafe.Pointer(remedy.aborts.data)), remedy.aborts.size)
+	if size := sizeOfCopy[Pass](passes) + sizeOfCopy[Abort](aborts); !hasRoom(size) {
+		return nil, nil, fmt.Errorf("%w: out of memory for an answer of %d bytes", ErrLost, size)
+	}
+	return copyEntries(passes, func(id ID, chain []ID) Pass { return Pass{id, chain} }),
+		copyEntries(aborts, func(id ID, chain []ID) Abort { return Abort{id, chain} }),
+		nil
+}
+
+// sizeOfCopy returns how many bytes copyEntries needs.
+func sizeOfCopy[T Abort | Pass](entries []C.Entry) (size uint64) {
+	var item T
+	for _, entry := range entries {
+		size += uint64(unsafe.Sizeof(item)) + uint64(entry.chain.size)*C.sizeof_uint64_t
+	}
+	return size
+}
+
+func copyEntries[T Abort | Pass](entries []C.Entry, build func(ID, []ID) T) []T {
+	items := slices.Grow([]T(nil), len(entries))
+	for _, entry := range entries {
+		chain := unsafe.Slice((*ID)(entry.chain.data), entry.chain.size)
+		items = append(items, build(ID(entry.id), slices.Clone(chain)))
+	}
+	return items
+}
+
+// hasRoom reports whether Go can allocate that many bytes, since running out would end the process.
+func hasRoom(size uint64) bool {
+	if canAllocate(size) {
+		return true
+	}
+
+	// Some or all of it may fit in memory that Go already has.
+	var stats runtime.MemStats
+	runtime.GC()
+	runtime.ReadMemStats(&stats)
+	return size <= stats.HeapIdle || canAllocate(size-stats.HeapIdle)
+}
+
+// canAllocate asks for memory by way of C, which survives a refusal.
+func canAllocate(size uint64) bool {
+	block := C.calloc(1, C.size_t(size))
+	defer C.free(block)
+	return block != nil
 }
