@@ -3,7 +3,7 @@
 part proofs/bottlenecks
 
 import ./loops {
-  Route, is_in_every_loop, is_in_this_loop, is_loop, is_path, is_waited_on, search_is_bounded,
+  SpecChain, is_in_every_loop, is_in_this_loop, is_loop, is_path, is_waited_on, search_is_bounded,
   search_reaches_all,
 }
 import ./policy { Id }
@@ -78,9 +78,9 @@ fn places_in(chain: [Id]) -> Map<Id, Int> {
   places
 }
 
-// A wait on `holder` has been followed, or rejoins the chain no later than `furthest`.
-spec fn is_within(places: Map<Id, Int>, reached: Set<Id>, furthest: Int, holder: Id) -> Bool {
-  if places.get(holder) is some(place) { place <= furthest } else { reached.has(holder) }
+// A wait on `blocker` has been followed, or rejoins the chain no later than `furthest`.
+spec fn is_within(places: Map<Id, Int>, reached: Set<Id>, furthest: Int, blocker: Id) -> Bool {
+  if places.get(blocker) is some(place) { place <= furthest } else { reached.has(blocker) }
 }
 
 // Adds the member at `place` to `reached`, with all that it leads to off the chain, and returns the
@@ -152,7 +152,7 @@ fn follow_detours(
     proof search_is_bounded(graph, chain[0], reached.keys())
     waiter = reached.key_at(at)
     spec before = reached.size
-    rejoins = follow_waits(graph.holders_of(waiter), places, edit reached)
+    rejoins = follow_waits(graph.blockers_of(waiter), places, edit reached)
     prove every i in before..reached.size {
       has_detour(graph, chain, place, reached.key_at(i))
     } by {
@@ -170,32 +170,32 @@ fn follow_detours(
   furthest
 }
 
-// Adds the holders that are off the chain to `reached`, and returns the furthest place of the rest,
-// or 0 if there are none.
-fn follow_waits(holders: Set<Id>, places: Map<Id, Int>, edit reached: Set<Id>) -> Int {
+// Adds the blockers that are off the chain to `reached`, and returns the furthest place of the
+// rest, or 0 if there are none.
+fn follow_waits(blockers: Set<Id>, places: Map<Id, Int>, edit reached: Set<Id>) -> Int {
   spec before = (old reached).size
   claim before <= reached.size
   claim every i in 0..before { reached.key_at(i) == (old reached).key_at(i) }
   claim every i in before..reached.size {
-    holders.has(reached.key_at(i)) and not places.has(reached.key_at(i))
+    blockers.has(reached.key_at(i)) and not places.has(reached.key_at(i))
   }
 
   claim every id: Id {
-    reached.has(id) == ((old reached).has(id) or (holders.has(id) and not places.has(id)))
+    reached.has(id) == ((old reached).has(id) or (blockers.has(id) and not places.has(id)))
   }
 
   claim every id: Id {
-    if holders.has(id) and places.get(id) is some(place) { place <= result }
+    if blockers.has(id) and places.get(id) is some(place) { place <= result }
   }
 
-  claim result == 0 or any id: Id { holders.has(id) and places.get(id) == result }
+  claim result == 0 or any id: Id { blockers.has(id) and places.get(id) == result }
 
   var furthest = 0
-  for holder in holders {
-    if places.get(holder) is some(place) {
+  for blocker in blockers {
+    if places.get(blocker) is some(place) {
       furthest = max(furthest, place)
     } else {
-      reached.add(holder)
+      reached.add(blocker)
     }
   }
 

@@ -8,7 +8,7 @@ fn found_with(others: [(Id, Id)]) -> List<Id> {
   }
 
   for (id, holder) in others {
-    graph.set_waits(Transaction { id, job: 1, work: 0 }, graph.holders_of(id).keys() + [holder])
+    graph.set_waits(Transaction { id, job: 1, work: 0 }, graph.blockers_of(id).keys() + [holder])
   }
 
   find(graph, [0, 1, 2, 3, 4])

@@ -349,7 +349,7 @@ export fn Breaker.finish(edit self, id: Id) {
   claim @policy == old @policy
 
   @graph.remove_waiter(id)
-  @graph.remove_holder(id)
+  @graph.remove_blocker(id)
   @aborted.swap_remove(id)
 }
 

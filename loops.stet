@@ -30,20 +30,20 @@ pub spec fn covers_loops(graph: WaitGraph, waiter: Id, ids: Set<Id>) -> Bool {
 }
 
 // Lets a claim cover the chains that proofs build, which needn't fit in a List.
-pub spec data Route { ids: List<Id> }
+pub spec data SpecChain { ids: List<Id> }
 
 // Aborting `id` would by itself break every loop through `waiter`.
 pub spec fn is_in_every_loop(graph: WaitGraph, waiter: Id, id: Id) -> Bool {
-  every route: Route {
-    if is_loop(graph, route.ids) and route.ids.has(waiter) { route.ids.has(id) }
+  every chain: SpecChain {
+    if is_loop(graph, chain.ids) and chain.ids.has(waiter) { chain.ids.has(id) }
   }
 }
 
-pub proof fn is_in_this_loop(graph: WaitGraph, waiter: Id, route: Route) {
-  require is_loop(graph, route.ids), route.ids.has(waiter)
+pub proof fn is_in_this_loop(graph: WaitGraph, waiter: Id, chain: SpecChain) {
+  require is_loop(graph, chain.ids), chain.ids.has(waiter)
 
   claim every id: Id {
-    if is_in_every_loop(graph, waiter, id) { route.ids.has(id) }
+    if is_in_every_loop(graph, waiter, id) { chain.ids.has(id) }
   }
 }
 

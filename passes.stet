@@ -113,10 +113,10 @@ pub fn choose(graph: WaitGraph, policy: Policy, waiter: Id, suspects: Set<Id>) -
   claim are_right(graph, policy, waiter, result)
 
   prove every id: Id {
-    if is_due(graph, policy, [], id) { suspects.has(id) and might_pass(graph, id) }
+    if is_due(graph, policy, [], id) { suspects.has(id) and is_behind_first_blocker(graph, id) }
   }
 
-  if not suspects.any(id => might_pass(graph, id)) { return [] }
+  if not suspects.any(id => is_behind_first_blocker(graph, id)) { return [] }
 
   // The other suspects are only bystanders, so nothing more is spent on them.
   members = leading_to(graph, waiter, suspects)
@@ -129,15 +129,18 @@ pub fn choose(graph: WaitGraph, policy: Policy, waiter: Id, suspects: Set<Id>) -
 
   if candidates.is_empty() { return [] }
 
-  var ahead = Routes(graph, :ahead, members)
-  var behind = Routes(graph, :behind, Set.of(in_both(suspects, members)))
+  var forward = Routes(graph, :forward, members)
+  var backward = Routes(graph, :backward, Set.of(in_both(suspects, members)))
   var passes = List<Pass>(), passers = Set<Id>()
   for at, candidate in candidates {
-    invariant ahead.direction == :ahead and ahead.are_real(graph)
-    invariant behind.direction == :behind and behind.are_real(graph)
-    invariant every pass in passes { not ahead.has(pass.passer) and not behind.has(pass.passer) }
+    invariant forward.direction == :forward and forward.are_real(graph)
+    invariant backward.direction == :backward and backward.are_real(graph)
+    invariant every pass in passes {
+      not forward.has(pass.passer) and not backward.has(pass.passer)
+    }
+
     invariant every chain: List<Id> {
-      if still_stands(graph, passes, chain) { ahead.has_all(chain) and behind.has_all(chain) }
+      if still_stands(graph, passes, chain) { forward.has_all(chain) and backward.has_all(chain) }
     }
 
     invariant every id: Id { passers.has(id) == has_passer(passes, id) }
@@ -146,17 +149,17 @@ pub fn choose(graph: WaitGraph, policy: Policy, waiter: Id, suspects: Set<Id>) -
     invariant every i in 0..at { not is_due(graph, policy, passes, candidates[i].id) }
 
     passer = candidate.id
-    if not ahead.has(passer) or not behind.has(passer) { continue }
+    if not forward.has(passer) or not backward.has(passer) { continue }
 
     // An earlier passer is now a holder for all that were behind it or ahead of it.
     if is_next_to(graph, passer, passers) { continue }
 
-    pass = Pass { passer, chain: loop_through(graph, waiter, passer, ahead, behind) }
+    pass = Pass { passer, chain: loop_through(graph, waiter, passer, forward, backward) }
     proof one_more(graph, policy, waiter, passes, pass)
     passes.push(pass)
     passers.add(passer)
-    ahead.remove(graph, passer)
-    behind.remove(graph, passer)
+    forward.remove(graph, passer)
+    backward.remove(graph, passer)
   }
 
   passes
@@ -182,14 +185,15 @@ fn oldest_first(graph: WaitGraph, policy: Policy, ids: Set<Id>) -> List<Transact
 
   ids
     .filter_map(id => graph.report(id))
-    .filter(report => is_free_to_pass(graph, policy, report.id))
+    .filter(report => check_may_pass(graph, policy, report.id))
     .sorted_by(report => (report.job, report.id))
 }
 
-// Looks at just one of the waits of `id`. That rules most out, since holders are recorded first.
-fn might_pass(graph: WaitGraph, id: Id) -> Bool {
-  others = graph.holders_of(id)
-  not others.is_empty() and graph.is_behind(id, others.key_at(0))
+// A quick test that all who may pass meet. It rules most others out, since holders are recorded
+// first.
+fn is_behind_first_blocker(graph: WaitGraph, id: Id) -> Bool {
+  blockers = graph.blockers_of(id)
+  not blockers.is_empty() and graph.is_behind(id, blockers.key_at(0))
 }
 
 fn is_next_to(graph: WaitGraph, id: Id, others: Set<Id>) -> Bool {
@@ -197,13 +201,14 @@ fn is_next_to(graph: WaitGraph, id: Id, others: Set<Id>) -> Bool {
     others.has(other) and (graph.waits(id, other) or graph.waits(other, id))
   }
 
-  others.has_any(graph.holders_of(id)) or others.has_any(graph.waiters_on(id))
+  others.has_any(graph.blockers_of(id)) or others.has_any(graph.waiters_on(id))
 }
 
-fn is_free_to_pass(graph: WaitGraph, policy: Policy, id: Id) -> Bool {
+// Works out `may_pass`, which is kept apart for claims.
+fn check_may_pass(graph: WaitGraph, policy: Policy, id: Id) -> Bool {
   claim result == may_pass(graph, policy, id)
 
-  graph.holders_of(id)
+  graph.blockers_of(id)
     .all(other => graph.is_behind(id, other) and graph.times_passed(other) < policy.patience)
 }
 
@@ -215,7 +220,7 @@ fn leading_to(graph: WaitGraph, waiter: Id, suspects: Set<Id>) -> Set<Id> {
     }
   }
 
-  var trail = Trail(:behind)
+  var trail = Trail(:backward)
   trail.grow(graph, suspects, waiter, 0)
 
   // One that was missed could only wait on others that were missed, and so on round to the waiter.
@@ -237,24 +242,26 @@ fn loop_through(
   graph: WaitGraph,
   waiter: Id,
   member: Id,
-  ahead: Routes,
-  behind: Routes,
+  forward: Routes,
+  backward: Routes,
 ) -> List<Id> {
   proved require all_loops_have(graph, waiter)
-  proved require ahead.direction == :ahead and ahead.are_real(graph) and ahead.has(member)
-  proved require behind.direction == :behind and behind.are_real(graph) and behind.has(member)
+  proved require forward.direction == :forward and forward.are_real(graph) and forward.has(member)
+  proved require backward.direction == :backward
+    and backward.are_real(graph)
+    and backward.has(member)
 
   claim is_loop(graph, result) and result[0] == waiter and result.has(member)
   claim result.all_distinct(id => id)
-  claim every id in result { ahead.has(id) or behind.has(id) }
+  claim every id in result { forward.has(id) or backward.has(id) }
 
-  var others = ahead.between(graph, member, waiter)
+  var others = forward.between(graph, member, waiter)
   if member != waiter {
-    way_out = behind.between(graph, member, waiter).reversed()
+    way_out = backward.between(graph, member, waiter).reversed()
     others = way_out + [member] + others
   }
 
-  proof never_repeats(graph, :ahead, waiter, others)
+  proof never_repeats(graph, :forward, waiter, others)
   [waiter] + others
 }
 

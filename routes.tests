@@ -12,7 +12,7 @@ fn graph_of(rows: [(Id, List<Id>)]) -> WaitGraph {
 
 test "a route takes the nearest step that's left, until none is" {
   graph = graph_of([(0, [5]), (1, [0]), (2, [0]), (3, [2]), (4, [3, 1]), (5, [4])])
-  var routes = Routes(graph, :ahead, Set.of([0, 1, 2, 3, 4, 5]))
+  var routes = Routes(graph, :forward, Set.of([0, 1, 2, 3, 4, 5]))
   expect routes.between(graph, 5, 0) == [4, 1] and routes.between(graph, 0, 0) == [5, 4, 1]
 
   routes.remove(graph, 1)
@@ -25,10 +25,10 @@ test "a route takes the nearest step that's left, until none is" {
 test "a dead end has no route, and nor has one that's cut off" {
   graph = graph_of([(0, [1, 3]), (1, [2]), (2, [0]), (3, [0, 7]), (7, [8])])
   ids = Set.of([u64(0), 1, 2, 3, 7, 8])
-  var ahead = Routes(graph, :ahead, ids), behind = Routes(graph, :behind, ids)
-  expect ahead.members == Set.of([0, 1, 2, 3]) and behind.between(graph, 8, 0) == [7, 3]
+  var forward = Routes(graph, :forward, ids), backward = Routes(graph, :backward, ids)
+  expect forward.members == Set.of([0, 1, 2, 3]) and backward.between(graph, 8, 0) == [7, 3]
 
-  ahead.remove(graph, 1)
-  behind.remove(graph, 1)
-  expect ahead.members == Set.of([0, 2, 3]) and behind.members == Set.of([0, 3, 7, 8])
+  forward.remove(graph, 1)
+  backward.remove(graph, 1)
+  expect forward.members == Set.of([0, 2, 3]) and backward.members == Set.of([0, 3, 7, 8])
 }

@@ -5,9 +5,10 @@ import ./policy { Id }
 import ./trail { Direction, is_step, steps }
 import ./waits { WaitGraph }
 
-// How many waits the search ahead follows for each that the search behind does. If there is a loop,
-// the search behind was wasted, and even turns would make a long one a third slower to break.
-const ahead_per_behind = 4
+// How many waits the forward search follows for each that the backward search does. If there is a
+// loop, the backward search was wasted, and even turns would make a long one a third slower to
+// break.
+const forward_per_backward = 4
 
 // Returns those that could be in a loop through `waiter`, which is nobody unless there is one. The
 // nearest come first.
@@ -19,36 +20,36 @@ pub fn suspects(graph: WaitGraph, waiter: Id) -> Set<Id> {
 
   if graph.waiters_on(waiter).is_empty() { return Set() }
 
-  var ahead = Search(:ahead, waiter), behind = Search(:behind, waiter)
+  var forward = Search(:forward, waiter), backward = Search(:backward, waiter)
 
-  // By how many waits `ahead` will be over its share, after one more turn each. A turn is counted
+  // By how many waits `forward` will be over its share, after one more turn each. A turn is counted
   // before it's taken, since a single transaction may have a crowd on one side.
-  var lead: Int = ahead.next_cost(graph) - ahead_per_behind * behind.next_cost(graph)
-  while not ahead.is_done() and not behind.is_done() {
-    decreases 2 * (graph.everyone().size + 1) - ahead.followed - behind.followed
+  var lead: Int = forward.next_cost(graph) - forward_per_backward * backward.next_cost(graph)
+  while not forward.is_done() and not backward.is_done() {
+    decreases 2 * (graph.everyone().size + 1) - forward.followed - backward.followed
 
     // Neither search has missed a step so far, so either can be trusted once it's done.
-    invariant ahead.is_under_way(graph, :ahead, waiter)
-    invariant behind.is_under_way(graph, :behind, waiter)
+    invariant forward.is_under_way(graph, :forward, waiter)
+    invariant backward.is_under_way(graph, :backward, waiter)
 
     if lead <= 0 {
-      ahead.advance(graph)
-      lead += ahead.next_cost(graph)
+      forward.advance(graph)
+      lead += forward.next_cost(graph)
     } else {
-      behind.advance(graph)
-      lead -= ahead_per_behind * behind.next_cost(graph)
+      backward.advance(graph)
+      lead -= forward_per_backward * backward.next_cost(graph)
     }
   }
 
-  if behind.is_done() and not behind.finds_a_loop(graph) { return Set() }
+  if backward.is_done() and not backward.finds_a_loop(graph) { return Set() }
 
-  while not ahead.is_done() {
-    decreases graph.everyone().size + 1 - ahead.followed
+  while not forward.is_done() {
+    decreases graph.everyone().size + 1 - forward.followed
 
-    ahead.advance(graph)
+    forward.advance(graph)
   }
 
-  if ahead.finds_a_loop(graph) { ahead.reached } else { Set() }
+  if forward.finds_a_loop(graph) { forward.reached } else { Set() }
 }
 
 // A breadth-first search that goes one transaction at a time.
@@ -108,7 +109,7 @@ fn Search.finds_a_loop(self, graph: WaitGraph) -> Bool {
     }
   } by {
     is_waited_on(graph, chain, @start)
-    if @direction == :ahead {
+    if @direction == :forward {
       search_reaches_all(graph, chain, @start, id => @reached.has(id))
     } else if chain.first_where(id => not @reached.has(id)) is some(missed) {
       // One that was missed could only wait on others that were, and so on round to the start.

@@ -4,11 +4,11 @@ import ./loops { search_is_bounded }
 import ./policy { Id }
 import ./waits { WaitGraph }
 
-// A step ahead goes from a waiter to its holder, and a step behind goes the other way.
-pub type Direction = ahead | behind
+// A step forward goes from a waiter to its blocker, and a step backward goes the other way.
+pub type Direction = forward | backward
 
 pub fn Direction.opposite(self) -> Direction {
-  if self == :ahead { :behind } else { :ahead }
+  if self == :forward { :backward } else { :forward }
 }
 
 // The transactions that have been reached, in order. Each has the position of an earlier one that
@@ -24,14 +24,14 @@ pub spec fn Trail.start(self) -> Id? {
 }
 
 pub spec fn is_step(graph: WaitGraph, direction: Direction, from: Id, to: Id) -> Bool {
-  if direction == :ahead { graph.waits(from, to) } else { graph.waits(to, from) }
+  if direction == :forward { graph.waits(from, to) } else { graph.waits(to, from) }
 }
 
 // Returns those that are one step from `from`.
 pub fn steps(graph: WaitGraph, direction: Direction, from: Id) -> read Set<Id> {
   claim every to: Id { result.has(to) == is_step(graph, direction, from, to) }
 
-  if direction == :ahead { graph.holders_of(from) } else { graph.waiters_on(from) }
+  if direction == :forward { graph.blockers_of(from) } else { graph.waiters_on(from) }
 }
 
 // Returns those of `ids` that are in `others` too, in their order in `ids`. It only looks through
@@ -67,38 +67,38 @@ pub spec fn Trail.is_real(self, graph: WaitGraph) -> Bool {
   }
 }
 
-// The search has gone everywhere that the spared lead.
-pub spec fn Trail.covers(self, graph: WaitGraph, spared: Set<Id>) -> Bool {
+// The search has gone everywhere that it can by way of `allowed`.
+pub spec fn Trail.covers(self, graph: WaitGraph, allowed: Set<Id>) -> Bool {
   every a: Id, b: Id {
-    if @has(a) and is_step(graph, @direction, a, b) and spared.has(b) { @has(b) }
+    if @has(a) and is_step(graph, @direction, a, b) and allowed.has(b) { @has(b) }
   }
 }
 
-// The trail is `earlier`, then `gate`, and then some of the spared that were reached through
+// The trail is `earlier`, then `gate`, and then some of `allowed` that were reached through
 // `gate`.
-spec fn Trail.grew_through(self, earlier: Trail, gate: Id, spared: Set<Id>) -> Bool {
+spec fn Trail.grew_through(self, earlier: Trail, gate: Id, allowed: Set<Id>) -> Bool {
   at = earlier.parents.size
   at < @parents.size
     and @parents.key_at(at) == gate
     and every i in 0..at { @parents.key_at(i) == earlier.parents.key_at(i) }
     and every i in at + 1..@parents.size {
-      @parents.value_at(i) >= at and spared.has(@parents.key_at(i))
+      @parents.value_at(i) >= at and allowed.has(@parents.key_at(i))
     }
 }
 
-// Adds `id` as a step from the position `parent`, and then all of the spared that it leads to.
-pub fn Trail.grow(edit self, graph: WaitGraph, spared: Set<Id>, id: Id, parent: Size) {
-  proved require @is_real(graph) and @covers(graph, spared) and not @has(id)
+// Adds `id` as a step from the position `parent`, and then all that it leads to within `allowed`.
+pub fn Trail.grow(edit self, graph: WaitGraph, allowed: Set<Id>, id: Id, parent: Size) {
+  proved require @is_real(graph) and @covers(graph, allowed) and not @has(id)
   proved require @start() is none
     or (parent < @parents.size and is_step(graph, @direction, @parents.key_at(parent), id))
 
-  claim @direction == old @direction and @is_real(graph) and @covers(graph, spared)
-  claim @grew_through(old self, id, spared)
+  claim @direction == old @direction and @is_real(graph) and @covers(graph, allowed)
+  claim @grew_through(old self, id, allowed)
   claim every other: Id {
     if (old self).has(other) or other == id {
       @has(other)
     } else {
-      spared.has(other) or not @has(other)
+      allowed.has(other) or not @has(other)
     }
   }
 
@@ -107,23 +107,23 @@ pub fn Trail.grow(edit self, graph: WaitGraph, spared: Set<Id>, id: Id, parent: 
   while at < @parents.size {
     decreases graph.everyone().size + 1 - at
     invariant (old @parents).size <= at <= @parents.size and @direction == old @direction
-    invariant @is_real(graph) and @grew_through(old self, id, spared)
+    invariant @is_real(graph) and @grew_through(old self, id, allowed)
     invariant every other: Id {
       if (old self).has(other) or other == id {
         @has(other)
       } else {
-        spared.has(other) or not @has(other)
+        allowed.has(other) or not @has(other)
       }
     }
 
     invariant every i in 0..at {
       every b: Id {
-        if is_step(graph, @direction, @parents.key_at(i), b) and spared.has(b) { @has(b) }
+        if is_step(graph, @direction, @parents.key_at(i), b) and allowed.has(b) { @has(b) }
       }
     }
 
     proof search_is_bounded(graph, @parents.key_at(0), @parents.keys())
-    @extend(at, steps(graph, @direction, @parents.key_at(at)), spared)
+    @extend(at, steps(graph, @direction, @parents.key_at(at)), allowed)
     at += 1
   }
 }
@@ -132,15 +132,15 @@ pub fn Trail.grow(edit self, graph: WaitGraph, spared: Set<Id>, id: Id, parent: 
 // that trail would have followed the same steps back.
 pub proof fn stays_apart(
   graph: WaitGraph,
-  spared: Set<Id>,
+  allowed: Set<Id>,
   earlier: Trail,
   grown: Trail,
   gate: Id,
   opposite: Trail,
   id: Id,
 ) {
-  require grown.is_real(graph), grown.grew_through(earlier, gate, spared)
-  require opposite.direction != grown.direction, opposite.covers(graph, spared)
+  require grown.is_real(graph), grown.grew_through(earlier, gate, allowed)
+  require opposite.direction != grown.direction, opposite.covers(graph, allowed)
   require opposite.is_apart_from(graph, gate), grown.has(id), not earlier.has(id)
   decreases grown.parents.position(id) else 0
 
@@ -148,7 +148,7 @@ pub proof fn stays_apart(
 
   if id != gate and grown.parents.position(id) is some(at) {
     parent = grown.parents.key_at(grown.parents.value_at(at))
-    stays_apart(graph, spared, earlier, grown, gate, opposite, parent)
+    stays_apart(graph, allowed, earlier, grown, gate, opposite, parent)
   }
 }
 
@@ -167,8 +167,8 @@ pub fn Trail.find_link(self, graph: WaitGraph, id: Id) -> Size? {
   }
 
   match @direction {
-    :ahead => @earliest(graph.waiters_on(id))
-    :behind => @earliest(graph.holders_of(id))
+    :forward => @earliest(graph.waiters_on(id))
+    :backward => @earliest(graph.blockers_of(id))
   }
 }
 
@@ -186,8 +186,8 @@ fn Trail.earliest(self, ids: Set<Id>) -> Size? {
   Size(try ids.filter_map(id => @parents.position(id)).min())
 }
 
-// Adds those of `ids` that are spared and new, as steps from the position `parent`.
-fn Trail.extend(edit self, parent: Size, ids: Set<Id>, spared: Set<Id>) {
+// Adds those of `ids` that are allowed and new, as steps from the position `parent`.
+fn Trail.extend(edit self, parent: Size, ids: Set<Id>, allowed: Set<Id>) {
   spec before = (old @parents).size
   claim before <= @parents.size
   claim every i in 0..before {
@@ -200,16 +200,16 @@ fn Trail.extend(edit self, parent: Size, ids: Set<Id>, spared: Set<Id>) {
   }
 
   claim every id: Id {
-    @has(id) == ((old self).has(id) or (ids.has(id) and spared.has(id)))
+    @has(id) == ((old self).has(id) or (ids.has(id) and allowed.has(id)))
   }
 
   // `in_both` would do for either case, but making its list for every step slows a long loop down.
-  if ids.size <= spared.size {
+  if ids.size <= allowed.size {
     for id in ids {
-      if spared.has(id) and not @parents.has(id) { @parents[id] = parent }
+      if allowed.has(id) and not @parents.has(id) { @parents[id] = parent }
     }
   } else {
-    for id in in_both(ids, spared) {
+    for id in in_both(ids, allowed) {
       if not @parents.has(id) { @parents[id] = parent }
     }
   }

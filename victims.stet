@@ -310,7 +310,7 @@ fn cheapest_of_each_loop(
     if every abort in aborts { not chain.has(abort.victim) } {
       prove every id in chain { graph.report(id) is not none }
       prove every id in chain { spared.has(id) }
-      search_reaches_all(graph, chain, waiter, id => spared.is_ahead(id))
+      search_reaches_all(graph, chain, waiter, id => spared.is_reached_forward(id))
       is_waited_on(graph, chain, waiter)
     }
   }

@@ -24,7 +24,7 @@ test "the cheapest in the loop goes, whether or not it closed it" {
     == [Abort { victim: 2, chain: [3, 1, 2] }]
 }
 
-test "a cheaper bystander is left alone, behind the loop or ahead of it" {
+test "a cheaper bystander is left alone, whether it waits on the loop or the loop waits on it" {
   expect aborts_for([(7, 0, [1]), (8, 0, [9]), (1, 50, [2, 8]), (2, 60, [8, 1])])
     == [Abort { victim: 1, chain: [2, 1] }]
 }

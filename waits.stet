@@ -1,11 +1,14 @@
 // Records who waits on whom.
+//
+// A waiter's blockers are all that it waits on. Each is either a holder of the lock, or only ahead
+// of it in the queue. "Ahead" and "behind" always mean places in a queue.
 
 import ./policy { Id, Transaction }
 import ./relation { Relation }
 
 // Each wait is kept from both ends, so that ending one never has to look through the others.
 pub type WaitGraph {
-  holders: Relation,
+  blockers: Relation,
   waiters: Relation,
   reports: Map<Id, Transaction>,
 
@@ -19,15 +22,15 @@ pub type WaitGraph {
   // In how many calls each present wait has been passed, if it has been.
   passed: Map<Id, u32>,
 }
-  claim every a: Id, b: Id { @holders.has(a, b) == @waiters.has(b, a) }
+  claim every a: Id, b: Id { @blockers.has(a, b) == @waiters.has(b, a) }
   claim every a: Id, b: Id {
-    if @holders.has(a, b) { @reports.has(a) }
+    if @blockers.has(a, b) { @reports.has(a) }
   }
   claim every id, report in @reports { report.id == id }
 
   // Only one that's waiting can be ahead of another, or have been passed.
   claim every a: Id, b: Id {
-    if @behind.has(b, a) { @holders.has(a, b) and @reports.has(b) }
+    if @behind.has(b, a) { @blockers.has(a, b) and @reports.has(b) }
   }
   claim every id: Id {
     if @passed.has(id) { @reports.has(id) }
@@ -38,7 +41,7 @@ pub fn WaitGraph.new() -> WaitGraph {
   claim every id: Id { result.report(id) is none }
 
   WaitGraph {
-    holders: Relation(),
+    blockers: Relation(),
     waiters: Relation(),
     reports: Map(),
     behind: Relation(),
@@ -46,7 +49,7 @@ pub fn WaitGraph.new() -> WaitGraph {
   }
 }
 
-pub fn WaitGraph.waits(self, waiter: Id, holder: Id) -> Bool { @holders.has(waiter, holder) }
+pub fn WaitGraph.waits(self, waiter: Id, blocker: Id) -> Bool { @blockers.has(waiter, blocker) }
 
 // Whether `waiter` waits on `ahead` only for its turn in a queue. Any other wait is on a holder.
 pub fn WaitGraph.is_behind(self, waiter: Id, ahead: Id) -> Bool {
@@ -63,25 +66,24 @@ pub fn WaitGraph.times_passed(self, id: Id) -> u32 {
   @passed.get(id) else 0
 }
 
-// Returns all that `waiter` waits on, including those that are only ahead of it.
-pub fn WaitGraph.holders_of(self, waiter: Id) -> read Set<Id> {
-  claim every holder: Id { result.has(holder) == @waits(waiter, holder) }
+pub fn WaitGraph.blockers_of(self, waiter: Id) -> read Set<Id> {
+  claim every blocker: Id { result.has(blocker) == @waits(waiter, blocker) }
 
-  @holders.get(waiter)
+  @blockers.get(waiter)
 }
 
-pub fn WaitGraph.waiters_on(self, holder: Id) -> read Set<Id> {
-  claim every waiter: Id { result.has(waiter) == @waits(waiter, holder) }
+pub fn WaitGraph.waiters_on(self, blocker: Id) -> read Set<Id> {
+  claim every waiter: Id { result.has(waiter) == @waits(waiter, blocker) }
 
-  @waiters.get(holder)
+  @waiters.get(blocker)
 }
 
 // Returns what was reported with a transaction's last wait. That's kept until `remove_waiter`, even
-// if it has no holders left.
+// if it has no blockers left.
 pub fn WaitGraph.report(self, id: Id) -> Transaction? {
   claim if result is some(report) { report.id == id }
   claim if result is none {
-    every holder: Id { not @waits(id, holder) }
+    every blocker: Id { not @waits(id, blocker) }
   }
 
   @reports.get(id)
@@ -93,14 +95,14 @@ pub spec fn WaitGraph.everyone(self) -> [Id] {
     if @waits(a, b) { result.has(a) and result.has(b) }
   }
 
-  @holders.firsts() + @waiters.firsts()
+  @blockers.firsts() + @waiters.firsts()
 }
 
 pub fn WaitGraph.is_empty(self) -> Bool {
   claim result == every id: Id { @report(id) is none }
 
   prove if not @reports.is_empty() { @report(@reports.key_at(0)) is not none }
-  @holders.is_empty()
+  @blockers.is_empty()
     and @waiters.is_empty()
     and @reports.is_empty()
     and @behind.is_empty()
@@ -127,7 +129,7 @@ pub fn WaitGraph.set_waits(edit self, waiter: Transaction, holders: [Id]) {
   @clear_waits(waiter.id)
   @reports[waiter.id] = waiter
   for holder in holders {
-    @holders.add(waiter.id, holder)
+    @blockers.add(waiter.id, holder)
     @waiters.add(holder, waiter.id)
   }
 }
@@ -159,18 +161,18 @@ pub fn WaitGraph.set_queued_waits(edit self, waiter: Transaction, holders: [Id],
   spec held = self
   for at, id in ahead {
     invariant every a: Id, b: Id {
-      @holders.has(a, b) == (held.waits(a, b) or (a == waiter.id and ahead[..at].has(b)))
+      @blockers.has(a, b) == (held.waits(a, b) or (a == waiter.id and ahead[..at].has(b)))
     }
 
-    invariant every a: Id, b: Id { @holders.has(a, b) == @waiters.has(b, a) }
+    invariant every a: Id, b: Id { @blockers.has(a, b) == @waiters.has(b, a) }
     invariant every a: Id, b: Id {
       @behind.has(b, a)
         == (held.is_behind(a, b)
           or (a == waiter.id and ahead[..at].has(b) and not held.waits(a, b) and @reports.has(b)))
     }
 
-    if @holders.has(waiter.id, id) { continue }
-    @holders.add(waiter.id, id)
+    if @blockers.has(waiter.id, id) { continue }
+    @blockers.add(waiter.id, id)
     @waiters.add(id, waiter.id)
     if @reports.has(id) { @behind.add(id, waiter.id) }
   }
@@ -206,8 +208,8 @@ fn WaitGraph.clear_waits(edit self, waiter: Id) {
 
   claim identical(@reports, old @reports) and identical(@passed, old @passed)
 
-  holders = @holders.remove_all(waiter)
-  for holder in holders {
+  blockers = @blockers.remove_all(waiter)
+  for blocker in blockers {
     invariant every a: Id, b: Id {
       @waiters.has(b, a) == if a == waiter { _rest.has(b) } else { (old self).waits(a, b) }
     }
@@ -216,8 +218,8 @@ fn WaitGraph.clear_waits(edit self, waiter: Id) {
       @behind.has(b, a) == ((old self).is_behind(a, b) and (a != waiter or _rest.has(b)))
     }
 
-    @waiters.remove(holder, waiter)
-    if not @behind.is_empty() { @behind.remove(holder, waiter) }
+    @waiters.remove(blocker, waiter)
+    if not @behind.is_empty() { @behind.remove(blocker, waiter) }
   }
 }
 
@@ -242,16 +244,16 @@ pub fn WaitGraph.let_pass(edit self, passer: Id) -> List<Id> {
     @times_passed(id) == if id == passer { 0 } else { (old self).times_passed(id) }
   }
 
-  ahead = @holders_of(passer).keys().filter(id => @is_behind(passer, id))
+  ahead = @blockers_of(passer).keys().filter(id => @is_behind(passer, id))
   prove every id: Id { ahead.has(id) == @is_behind(passer, id) }
   for at, id in ahead {
     invariant every a: Id, b: Id {
-      @holders.has(a, b) == ((old self).waits(a, b) or (b == passer and ahead[..at].has(a)))
+      @blockers.has(a, b) == ((old self).waits(a, b) or (b == passer and ahead[..at].has(a)))
     }
 
-    invariant every a: Id, b: Id { @holders.has(a, b) == @waiters.has(b, a) }
+    invariant every a: Id, b: Id { @blockers.has(a, b) == @waiters.has(b, a) }
 
-    @holders.add(id, passer)
+    @blockers.add(id, passer)
     @waiters.add(passer, id)
   }
 
@@ -276,23 +278,23 @@ pub fn WaitGraph.count_passed(edit self, ids: Set<Id>) {
   }
 }
 
-// Ends the waits on `holder`.
-pub fn WaitGraph.remove_holder(edit self, holder: Id) {
-  claim every a: Id, b: Id { @waits(a, b) == ((old self).waits(a, b) and b != holder) }
+// Ends the waits on `blocker`.
+pub fn WaitGraph.remove_blocker(edit self, blocker: Id) {
+  claim every a: Id, b: Id { @waits(a, b) == ((old self).waits(a, b) and b != blocker) }
   claim every a: Id, b: Id {
-    @is_behind(a, b) == ((old self).is_behind(a, b) and b != holder)
+    @is_behind(a, b) == ((old self).is_behind(a, b) and b != blocker)
   }
 
   claim every id: Id { @report(id) == (old self).report(id) }
   claim every id: Id { @times_passed(id) == (old self).times_passed(id) }
 
-  if not @behind.is_empty() { _ = @behind.remove_all(holder) }
-  waiters = @waiters.remove_all(holder)
+  if not @behind.is_empty() { _ = @behind.remove_all(blocker) }
+  waiters = @waiters.remove_all(blocker)
   for waiter in waiters {
     invariant every a: Id, b: Id {
-      @holders.has(a, b) == if b == holder { _rest.has(a) } else { (old self).waits(a, b) }
+      @blockers.has(a, b) == if b == blocker { _rest.has(a) } else { (old self).waits(a, b) }
     }
 
-    @holders.remove(waiter, holder)
+    @blockers.remove(waiter, blocker)
   }
 }

@@ -1,5 +1,5 @@
 type Few = u64 where it < 4
-type Step = wait(Few, List<Few>) | remove_waiter(Few) | remove_holder(Few)
+type Step = wait(Few, List<Few>) | remove_waiter(Few) | remove_blocker(Few)
 
 test "a graph agrees with a list of pairs, and keeps nothing once it's emptied" (steps: [Step]) {
   var graph = WaitGraph(), pairs = List<(Id, Id)>()
@@ -14,15 +14,15 @@ test "a graph agrees with a list of pairs, and keeps nothing once it's emptied" 
         graph.remove_waiter(id)
         pairs.retain(pair => pair.0 != id)
       }
-      :remove_holder(id) => {
-        graph.remove_holder(id)
+      :remove_blocker(id) => {
+        graph.remove_blocker(id)
         pairs.retain(pair => pair.1 != id)
       }
     }
 
     for a in u64(0)..4 {
       for b in u64(0)..4 {
-        expect graph.holders_of(a).has(b) == pairs.has((a, b))
+        expect graph.blockers_of(a).has(b) == pairs.has((a, b))
         expect graph.waiters_on(b).has(a) == pairs.has((a, b))
       }
     }
@@ -54,8 +54,8 @@ fn queue() -> WaitGraph {
 test "one that's named as ahead is a holder if it's in both lists, or isn't waiting" {
   var graph = queue()
   graph.set_queued_waits(waiting(5), [2], [1, 2, 3])
-  expect graph.holders_of(5) == Set.of([1, 2, 3])
-  expect graph.holders_of(5).filter(id => graph.is_behind(5, id)) == Set.of([3])
+  expect graph.blockers_of(5) == Set.of([1, 2, 3])
+  expect graph.blockers_of(5).filter(id => graph.is_behind(5, id)) == Set.of([3])
 }
 
 test "reporting again keeps a place and a count, and stopping loses both for good" {
@@ -78,8 +78,8 @@ test "reporting again keeps a place and a count, and stopping loses both for goo
 test "a passer becomes a holder for those ahead of it and those behind it" {
   var graph = queue()
   expect graph.let_pass(3) == [2]
-  expect graph.report(3) is none and graph.holders_of(3).is_empty()
-  expect graph.holders_of(2) == Set.of([1, 3]) and graph.waiters_on(3) == Set.of([2, 4])
+  expect graph.report(3) is none and graph.blockers_of(3).is_empty()
+  expect graph.blockers_of(2) == Set.of([1, 3]) and graph.waiters_on(3) == Set.of([2, 4])
   expect not graph.is_behind(2, 3) and not graph.is_behind(4, 3) and graph.is_behind(4, 2)
 
   graph.count_passed(Set.of([2]))

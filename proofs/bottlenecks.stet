@@ -3,7 +3,7 @@
 part of bottlenecks
 
 // A path from the chain's first member to `id`, with none of the members that come after `place`.
-spec fn is_detour(graph: WaitGraph, chain: [Id], place: Int, id: Id, path: Route) -> Bool {
+spec fn is_detour(graph: WaitGraph, chain: [Id], place: Int, id: Id, path: SpecChain) -> Bool {
   0 <= place < chain.size
     and path.ids.size > 0
     and is_path(graph, path.ids)
@@ -14,7 +14,7 @@ spec fn is_detour(graph: WaitGraph, chain: [Id], place: Int, id: Id, path: Route
 
 spec fn has_detour(graph: WaitGraph, chain: [Id], place: Int, id: Id) -> Bool {
   opaque
-  any path: Route { is_detour(graph, chain, place, id, path) }
+  any path: SpecChain { is_detour(graph, chain, place, id, path) }
 }
 
 proof fn detour_begins(graph: WaitGraph, chain: [Id], place: Int) {
@@ -22,18 +22,18 @@ proof fn detour_begins(graph: WaitGraph, chain: [Id], place: Int) {
 
   claim has_detour(graph, chain, place, chain[place])
 
-  prove is_detour(graph, chain, place, chain[place], Route { ids: chain[..place + 1] })
+  prove is_detour(graph, chain, place, chain[place], SpecChain { ids: chain[..place + 1] })
 }
 
-proof fn detour_goes_on(graph: WaitGraph, chain: [Id], place: Int, id: Id, holder: Id) {
-  require has_detour(graph, chain, place, id), graph.waits(id, holder), not chain.has(holder)
+proof fn detour_goes_on(graph: WaitGraph, chain: [Id], place: Int, id: Id, blocker: Id) {
+  require has_detour(graph, chain, place, id), graph.waits(id, blocker), not chain.has(blocker)
 
-  claim has_detour(graph, chain, place, holder)
+  claim has_detour(graph, chain, place, blocker)
 
-  prove every path: Route {
-    if is_detour(graph, chain, place, id, path) { has_detour(graph, chain, place, holder) }
+  prove every path: SpecChain {
+    if is_detour(graph, chain, place, id, path) { has_detour(graph, chain, place, blocker) }
   } by {
-    prove is_detour(graph, chain, place, holder, Route { ids: path.ids + [holder] })
+    prove is_detour(graph, chain, place, blocker, SpecChain { ids: path.ids + [blocker] })
   }
 }
 
@@ -47,12 +47,12 @@ proof fn detour_rejoins(graph: WaitGraph, chain: [Id], place: Int, id: Id, rejoi
 
   claim every passed in place + 1..rejoins { not is_in_every_loop(graph, chain[0], chain[passed]) }
 
-  prove every path: Route {
+  prove every path: SpecChain {
     if is_detour(graph, chain, place, id, path) {
       every passed in place + 1..rejoins { not is_in_every_loop(graph, chain[0], chain[passed]) }
     }
   } by {
-    is_in_this_loop(graph, chain[0], Route { ids: path.ids + chain[rejoins..] })
+    is_in_this_loop(graph, chain[0], SpecChain { ids: path.ids + chain[rejoins..] })
   }
 }
 
@@ -65,11 +65,11 @@ proof fn only_way_out(graph: WaitGraph, waiter: Id, reached: Set<Id>, exit: Id) 
 
   claim is_in_every_loop(graph, waiter, exit)
 
-  prove every route: Route {
-    if is_loop(graph, route.ids) and route.ids.has(waiter) { route.ids.has(exit) }
+  prove every chain: SpecChain {
+    if is_loop(graph, chain.ids) and chain.ids.has(waiter) { chain.ids.has(exit) }
   } by {
-    if not route.ids.has(exit) {
-      search_reaches_all(graph, route.ids, waiter, id => reached.has(id))
+    if not chain.ids.has(exit) {
+      search_reaches_all(graph, chain.ids, waiter, id => reached.has(id))
     }
   }
 }

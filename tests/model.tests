@@ -16,10 +16,10 @@ type Model {
 
 fn Model.loops_from(self, path: List<Id>) -> List<List<Id>> {
   var loops = List<List<Id>>()
-  for (waiter, holder) in @waits {
+  for (waiter, blocker) in @waits {
     if waiter != path[path.size - 1] { continue }
-    if holder == path[0] { loops.push(path) }
-    if not path.has(holder) { loops.append(@loops_from(path + [holder])) }
+    if blocker == path[0] { loops.push(path) }
+    if not path.has(blocker) { loops.append(@loops_from(path + [blocker])) }
   }
 
   loops

@@ -51,9 +51,9 @@ func TestACrowdBehindThePasserDoesNotSlowItDown(t *testing.T) {
 func among(rng *rand.Rand, bystanders side) tangle {
 	loop := tangle{{2, []ID{1}, nil}, {3, nil, []ID{2}}, {4, []ID{3}, nil}, {1, []ID{4}, nil}}
 
-	// A member has just one report, so it leads to those ahead by way of 9.
+	// A member has just one report, so it leads on to the bystanders by way of 9.
 	for i := range loop {
-		if member := &loop[i]; bystanders.isAhead && member.id == bystanders.root {
+		if member := &loop[i]; bystanders.isForward && member.id == bystanders.root {
 			bystanders.root = 9
 			if member.holders == nil {
 				member.ahead = append(member.ahead, 9)
@@ -73,7 +73,7 @@ func TestAPassCostsAboutAsMuchAsAnAbortAmongAnyBystanders(t *testing.T) {
 	for shape := range shapes {
 		for _, member := range idsFrom(1, 4) {
 			for kind := range 4 {
-				bystanders := side{root: member, isAhead: kind < 2, isQueued: kind%2 == 0, size: 10_000, shape: shape}
+				bystanders := side{root: member, isForward: kind < 2, isQueued: kind%2 == 0, size: 10_000, shape: shape}
 				waits, aborting, passing := among(rng, bystanders), time.Hour, time.Hour
 				for range 3 {
 					aborting = min(aborting, waits.costOfEach(t, false, 1))

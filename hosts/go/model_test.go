@@ -20,9 +20,9 @@ type ID = deadlock.ID
 type model struct {
 	patience uint32
 	reports  map[ID]deadlock.Transaction
-	holders  map[ID][]ID
+	blockers map[ID][]ID
 	aborted  map[ID]bool
-	isAhead  map[[2]ID]bool // By waiter, and then one of its holders that's really only ahead of it.
+	isAhead  map[[2]ID]bool // By waiter, and then one of its blockers that's only ahead of it.
 	passed   map[ID]uint32
 }
 
@@ -33,11 +33,11 @@ func newModel(patience uint32) *model {
 // loopsFrom returns the loops that begin with path.
 func (m *model) loopsFrom(path ...ID) [][]ID {
 	var loops [][]ID
-	for _, holder := range m.holders[path[len(path)-1]] {
-		if holder == path[0] {
+	for _, blocker := range m.blockers[path[len(path)-1]] {
+		if blocker == path[0] {
 			loops = append(loops, path)
-		} else if !slices.Contains(path, holder) {
-			loops = append(loops, m.loopsFrom(append(slices.Clone(path), holder)...)...)
+		} else if !slices.Contains(path, blocker) {
+			loops = append(loops, m.loopsFrom(append(slices.Clone(path), blocker)...)...)
 		}
 	}
 	return loops
@@ -103,7 +103,7 @@ func (m *model) goesAlone(alone deadlock.Transaction, usual []ID) bool {
 
 func (m *model) stopWaiting(id ID) {
 	delete(m.reports, id)
-	delete(m.holders, id)
+	delete(m.blockers, id)
 	delete(m.passed, id)
 	maps.DeleteFunc(m.isAhead, func(pair [2]ID, _ bool) bool { return pair[0] == id || pair[1] == id })
 }
@@ -118,7 +118,7 @@ func (m *model) report(waiter deadlock.Transaction, holders, ahead []ID) error {
 	} else if waiter.Job == 0 {
 		return deadlock.ErrNoJob
 	}
-	m.reports[waiter.ID], m.holders[waiter.ID] = waiter, all
+	m.reports[waiter.ID], m.blockers[waiter.ID] = waiter, all
 	for _, id := range all {
 		_, isWaiting := m.reports[id]
 		m.isAhead[[2]ID{waiter.ID, id}] = isWaiting && !slices.Contains(holders, id)
@@ -129,7 +129,7 @@ func (m *model) report(waiter deadlock.Transaction, holders, ahead []ID) error {
 // mayPass returns the members of loops that may pass, with the first to do so first.
 func (m *model) mayPass(loops [][]ID) []ID {
 	ids := slices.DeleteFunc(slices.Concat(loops...), func(id ID) bool {
-		return slices.ContainsFunc(m.holders[id], func(other ID) bool {
+		return slices.ContainsFunc(m.blockers[id], func(other ID) bool {
 			return !m.isAhead[[2]ID{id, other}] || m.passed[other] >= m.patience
 		})
 	})
@@ -142,8 +142,8 @@ func (m *model) mayPass(loops [][]ID) []ID {
 func (m *model) finish(id ID) {
 	m.stopWaiting(id)
 	delete(m.aborted, id)
-	for waiter, holders := range m.holders {
-		m.holders[waiter] = slices.DeleteFunc(holders, func(holder ID) bool { return holder == id })
+	for waiter, blockers := range m.blockers {
+		m.blockers[waiter] = slices.DeleteFunc(blockers, func(blocker ID) bool { return blocker == id })
 	}
 }
 
@@ -181,8 +181,8 @@ func checkQueued(t *testing.T, b *deadlock.Breaker, m *model, waiter deadlock.Tr
 			!slices.ContainsFunc(loops, func(loop []ID) bool { return slices.Equal(loop, pass.Chain) }) {
 			t.Fatalf("%v: the chain should have the passer, and be among %v", pass, loops)
 		}
-		for _, id := range m.holders[pass.Passer] {
-			m.holders[id], passed[id] = append(m.holders[id], pass.Passer), true
+		for _, id := range m.blockers[pass.Passer] {
+			m.blockers[id], passed[id] = append(m.blockers[id], pass.Passer), true
 		}
 		m.stopWaiting(pass.Passer)
 	}

@@ -96,10 +96,10 @@ func (s shape) links(rng *rand.Rand, earlier []ID) []ID {
 }
 
 // side describes about size waits with no loop, which form a line of stem waits and then a shape. They
-// all lead on from root if isAhead, and otherwise they all lead to it.
+// all lead on from root if isForward, and otherwise they all lead to it.
 type side struct {
 	root       ID
-	isAhead    bool
+	isForward  bool
 	isQueued   bool
 	size, stem int
 	shape      shape
@@ -111,7 +111,7 @@ func (s side) draw(rng *rand.Rand, first ID) tangle {
 	for id, size := first, s.size; size > 0; id++ {
 		nearer := s.shape.links(rng, ids[min(s.stem, len(ids)-1):])
 		for _, other := range nearer {
-			if s.isAhead {
+			if s.isForward {
 				named[other] = append(named[other], id)
 			} else {
 				named[id] = append(named[id], other)
@@ -121,7 +121,7 @@ func (s side) draw(rng *rand.Rand, first ID) tangle {
 	}
 
 	// Each reports before those that wait on it, so that recording them takes no search.
-	if s.isAhead {
+	if s.isForward {
 		slices.Reverse(ids)
 	}
 	var waits tangle
@@ -154,7 +154,7 @@ func TestAWaitWithNoLoopCostsOnlyItsSmallerSide(t *testing.T) {
 	rng := rand.New(rand.NewPCG(1, 2))
 	anySide := func(root ID, size int) side {
 		return side{
-			root: root, isAhead: root == 2, isQueued: rng.IntN(2) == 0,
+			root: root, isForward: root == 2, isQueued: rng.IntN(2) == 0,
 			size: size, stem: rng.IntN(3), shape: shape(rng.IntN(int(shapes))),
 		}
 	}
