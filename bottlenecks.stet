@@ -84,7 +84,8 @@ spec fn is_within(places: Map<Id, Int>, reached: Set<Id>, furthest: Int, blocker
 }
 
 // Adds the member at `place` to `reached`, with all that it leads to off the chain, and returns the
-// furthest place where one of those that are new rejoins it.
+// furthest place where one of those that are new rejoins it. directions.stet compares this search
+// with the other two.
 fn follow_detours(
   graph: WaitGraph,
   chain: [Id],

@@ -2,10 +2,10 @@
 
 part proofs/passes
 
-import ./loops { all_loops_have, covers_loops, is_loop, search_reaches_all }
+import ./loops { all_loops_have, covers_loops, is_loop }
 import ./policy { Id, Policy, Transaction }
 import ./routes { Routes, never_repeats }
-import ./trail { Trail, in_both }
+import ./trail { in_both, leading_to }
 import ./waits { WaitGraph }
 
 // A transaction to grant its lock out of turn, and the deadlock that this breaks.
@@ -210,31 +210,6 @@ fn check_may_pass(graph: WaitGraph, policy: Policy, id: Id) -> Bool {
 
   graph.blockers_of(id)
     .all(other => graph.is_behind(id, other) and graph.times_passed(other) < policy.patience)
-}
-
-// Returns `waiter` and the suspects that lead to it, with the nearest first.
-fn leading_to(graph: WaitGraph, waiter: Id, suspects: Set<Id>) -> Set<Id> {
-  claim every chain: List<Id> {
-    if is_loop(graph, chain) and chain.has(waiter) and (every id in chain { suspects.has(id) }) {
-      every id in chain { result.has(id) }
-    }
-  }
-
-  var trail = Trail(:backward)
-  trail.grow(graph, suspects, waiter, 0)
-
-  // One that was missed could only wait on others that were missed, and so on round to the waiter.
-  prove every chain: List<Id> {
-    if is_loop(graph, chain) and chain.has(waiter) and (every id in chain { suspects.has(id) }) {
-      every id in chain { trail.has(id) }
-    }
-  } by {
-    if chain.first_where(each => not trail.has(each)) is some(missed) {
-      search_reaches_all(graph, chain, missed, each => not trail.has(each))
-    }
-  }
-
-  trail.ids()
 }
 
 // Joins the route from `waiter` to `member` with the route back.

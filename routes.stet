@@ -2,9 +2,10 @@
 
 part proofs/routes
 
+import ./directions { Direction, is_step, steps }
 import ./loops { all_loops_have, is_loop }
 import ./policy { Id }
-import ./trail { Direction, in_both, is_step, steps }
+import ./trail { in_both }
 import ./waits { WaitGraph }
 
 // Each member has a step to another member. Every loop goes through the waiter, so those steps lead

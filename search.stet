@@ -1,8 +1,8 @@
 // Finds out whether a wait has closed a loop, by searching both ways from the waiter.
 
-import ./loops { covers_loops, is_loop, is_waited_on, search_is_bounded, search_reaches_all }
+import ./directions { Direction, is_step, misses_nobody, steps }
+import ./loops { covers_loops, is_loop, is_waited_on, search_is_bounded }
 import ./policy { Id }
-import ./trail { Direction, is_step, steps }
 import ./waits { WaitGraph }
 
 // How many waits the forward search follows for each that the backward search does. If there is a
@@ -52,7 +52,8 @@ pub fn suspects(graph: WaitGraph, waiter: Id) -> Set<Id> {
   if forward.finds_a_loop(graph) { forward.reached } else { Set() }
 }
 
-// A breadth-first search that goes one transaction at a time.
+// A breadth-first search that goes one transaction at a time. directions.stet compares it with the
+// other two.
 type Search {
   direction: Direction,
   start: Id,
@@ -109,12 +110,7 @@ fn Search.finds_a_loop(self, graph: WaitGraph) -> Bool {
     }
   } by {
     is_waited_on(graph, chain, @start)
-    if @direction == :forward {
-      search_reaches_all(graph, chain, @start, id => @reached.has(id))
-    } else if chain.first_where(id => not @reached.has(id)) is some(missed) {
-      // One that was missed could only wait on others that were, and so on round to the start.
-      search_reaches_all(graph, chain, missed, id => not @reached.has(id))
-    }
+    misses_nobody(graph, @direction, chain, @start, id => @reached.has(id))
   }
 
   @reached.has_any(steps(graph, @direction.opposite(), @start))

@@ -1,15 +1,10 @@
-// A breadth-first search that can be resumed, along the waits or against them.
+// A breadth-first search that can be resumed, along the waits or against them, and that keeps the
+// way to each one that it reaches. directions.stet compares it with the other two.
 
-import ./loops { search_is_bounded }
+import ./directions { Direction, is_step, misses_nobody, steps }
+import ./loops { is_loop, search_is_bounded }
 import ./policy { Id }
 import ./waits { WaitGraph }
-
-// A step forward goes from a waiter to its blocker, and a step backward goes the other way.
-pub type Direction = forward | backward
-
-pub fn Direction.opposite(self) -> Direction {
-  if self == :forward { :backward } else { :forward }
-}
 
 // The transactions that have been reached, in order. Each has the position of an earlier one that
 // leads to it, apart from the first, where the search began.
@@ -21,17 +16,6 @@ pub spec fn Trail.has(self, id: Id) -> Bool { @parents.has(id) }
 
 pub spec fn Trail.start(self) -> Id? {
   if @parents.size > 0 { @parents.key_at(0) } else { none }
-}
-
-pub spec fn is_step(graph: WaitGraph, direction: Direction, from: Id, to: Id) -> Bool {
-  if direction == :forward { graph.waits(from, to) } else { graph.waits(to, from) }
-}
-
-// Returns those that are one step from `from`.
-pub fn steps(graph: WaitGraph, direction: Direction, from: Id) -> read Set<Id> {
-  claim every to: Id { result.has(to) == is_step(graph, direction, from, to) }
-
-  if direction == :forward { graph.blockers_of(from) } else { graph.waiters_on(from) }
 }
 
 // Returns those of `ids` that are in `others` too, in their order in `ids`. It only looks through
@@ -50,13 +34,6 @@ pub fn in_both(ids: Set<Id>, others: Set<Id>) -> List<Id> {
   }
 
   in_order.map(at => ids.key_at(at))
-}
-
-// Returns those that have been reached, with the nearest first.
-pub fn Trail.ids(self) -> Set<Id> {
-  claim every id: Id { result.has(id) == @has(id) }
-
-  Set.of(@parents.keys())
 }
 
 // Every step of the trail is a real wait, from an earlier position.
@@ -166,10 +143,7 @@ pub fn Trail.find_link(self, graph: WaitGraph, id: Id) -> Size? {
     @is_apart_from(graph, id)
   }
 
-  match @direction {
-    :forward => @earliest(graph.waiters_on(id))
-    :backward => @earliest(graph.blockers_of(id))
-  }
+  @earliest(steps(graph, @direction.opposite(), id))
 }
 
 fn Trail.earliest(self, ids: Set<Id>) -> Size? {
@@ -247,4 +221,25 @@ pub fn Trail.path_to(self, end: Size) -> List<Id> {
   }
 
   path.reversed()
+}
+
+// Returns `waiter` and those that lead to it within `allowed`, with the nearest first.
+pub fn leading_to(graph: WaitGraph, waiter: Id, allowed: Set<Id>) -> Set<Id> {
+  claim every chain: List<Id> {
+    if is_loop(graph, chain) and chain.has(waiter) and (every id in chain { allowed.has(id) }) {
+      every id in chain { result.has(id) }
+    }
+  }
+
+  var trail = Trail(:backward)
+  trail.grow(graph, allowed, waiter, 0)
+  prove every chain: List<Id> {
+    if is_loop(graph, chain) and chain.has(waiter) and (every id in chain { allowed.has(id) }) {
+      every id in chain { trail.has(id) }
+    }
+  } by {
+    misses_nobody(graph, :backward, chain, waiter, id => trail.has(id))
+  }
+
+  Set.of(trail.parents.keys())
 }
