@@ -3,9 +3,10 @@
 part proofs/passes
 
 import ./loops { all_loops_have, covers_loops, is_loop }
+import ./overlap { in_both }
 import ./policy { Id, Policy, Transaction }
 import ./routes { Routes, never_repeats }
-import ./trail { in_both, leading_to }
+import ./trail { leading_to }
 import ./waits { WaitGraph }
 
 // A transaction to grant its lock out of turn, and the deadlock that this breaks.

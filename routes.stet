@@ -4,8 +4,8 @@ part proofs/routes
 
 import ./directions { Direction, is_step, steps }
 import ./loops { all_loops_have, is_loop }
+import ./overlap { in_both }
 import ./policy { Id }
-import ./trail { in_both }
 import ./waits { WaitGraph }
 
 // Each member has a step to another member. Every loop goes through the waiter, so those steps lead

@@ -3,44 +3,34 @@
 
 import ./directions { Direction, is_step, misses_nobody, steps }
 import ./loops { is_loop, search_is_bounded }
+import ./overlap { each_in_both, first_in_both }
 import ./policy { Id }
 import ./waits { WaitGraph }
 
-// The transactions that have been reached, in order. Each has the position of an earlier one that
-// leads to it, apart from the first, where the search began.
-pub type Trail { pub readonly direction: Direction, parents: Map<Id, Size> = Map() }
+pub type Trail {
+  pub readonly direction: Direction,
+
+  // In the order that they were reached.
+  reached: Set<Id> = Set(),
+
+  // For each of those, the position of an earlier one that leads to it, apart from the first, where
+  // the search began.
+  parents: List<Size> = [],
+}
+  claim @parents.size == @reached.size
 
 pub fn Trail.new(direction: Direction) -> Trail { Trail { direction } }
 
-pub spec fn Trail.has(self, id: Id) -> Bool { @parents.has(id) }
+pub spec fn Trail.has(self, id: Id) -> Bool { @reached.has(id) }
 
 pub spec fn Trail.start(self) -> Id? {
-  if @parents.size > 0 { @parents.key_at(0) } else { none }
-}
-
-// Returns those of `ids` that are in `others` too, in their order in `ids`. It only looks through
-// the smaller set, since either may be a crowd. `Set.intersection` isn't proved not to panic.
-pub fn in_both(ids: Set<Id>, others: Set<Id>) -> List<Id> {
-  claim every id: Id { result.has(id) == (ids.has(id) and others.has(id)) }
-
-  if ids.size <= others.size {
-    return ids.filter_map(id => if others.has(id) { id } else { none })
-  }
-
-  positions = others.filter_map(id => ids.position(id))
-  in_order = positions.sorted()
-  prove every id: Id {
-    if others.has(id) and ids.position(id) is some(at) { in_order.has(at) and ids.key_at(at) == id }
-  }
-
-  in_order.map(at => ids.key_at(at))
+  if @reached.size > 0 { @reached.key_at(0) } else { none }
 }
 
 // Every step of the trail is a real wait, from an earlier position.
 pub spec fn Trail.is_real(self, graph: WaitGraph) -> Bool {
-  every i in 1..@parents.size {
-    @parents.value_at(i) < i
-      and is_step(graph, @direction, @parents.key_at(@parents.value_at(i)), @parents.key_at(i))
+  every i in 1..@reached.size {
+    @parents[i] < i and is_step(graph, @direction, @reached.key_at(@parents[i]), @reached.key_at(i))
   }
 }
 
@@ -54,20 +44,18 @@ pub spec fn Trail.covers(self, graph: WaitGraph, allowed: Set<Id>) -> Bool {
 // The trail is `earlier`, then `gate`, and then some of `allowed` that were reached through
 // `gate`.
 spec fn Trail.grew_through(self, earlier: Trail, gate: Id, allowed: Set<Id>) -> Bool {
-  at = earlier.parents.size
-  at < @parents.size
-    and @parents.key_at(at) == gate
-    and every i in 0..at { @parents.key_at(i) == earlier.parents.key_at(i) }
-    and every i in at + 1..@parents.size {
-      @parents.value_at(i) >= at and allowed.has(@parents.key_at(i))
-    }
+  at = earlier.reached.size
+  at < @reached.size
+    and @reached.key_at(at) == gate
+    and every i in 0..at { @reached.key_at(i) == earlier.reached.key_at(i) }
+    and every i in at + 1..@reached.size { @parents[i] >= at and allowed.has(@reached.key_at(i)) }
 }
 
 // Adds `id` as a step from the position `parent`, and then all that it leads to within `allowed`.
 pub fn Trail.grow(edit self, graph: WaitGraph, allowed: Set<Id>, id: Id, parent: Size) {
   proved require @is_real(graph) and @covers(graph, allowed) and not @has(id)
   proved require @start() is none
-    or (parent < @parents.size and is_step(graph, @direction, @parents.key_at(parent), id))
+    or (parent < @reached.size and is_step(graph, @direction, @reached.key_at(parent), id))
 
   claim @direction == old @direction and @is_real(graph) and @covers(graph, allowed)
   claim @grew_through(old self, id, allowed)
@@ -79,11 +67,12 @@ pub fn Trail.grow(edit self, graph: WaitGraph, allowed: Set<Id>, id: Id, parent:
     }
   }
 
-  var at = @parents.size
-  @parents[id] = parent
-  while at < @parents.size {
+  var at = @reached.size
+  @reached.add(id)
+  @parents.push(parent)
+  while at < @reached.size {
     decreases graph.everyone().size + 1 - at
-    invariant (old @parents).size <= at <= @parents.size and @direction == old @direction
+    invariant (old @reached).size <= at <= @reached.size and @direction == old @direction
     invariant @is_real(graph) and @grew_through(old self, id, allowed)
     invariant every other: Id {
       if (old self).has(other) or other == id {
@@ -95,12 +84,12 @@ pub fn Trail.grow(edit self, graph: WaitGraph, allowed: Set<Id>, id: Id, parent:
 
     invariant every i in 0..at {
       every b: Id {
-        if is_step(graph, @direction, @parents.key_at(i), b) and allowed.has(b) { @has(b) }
+        if is_step(graph, @direction, @reached.key_at(i), b) and allowed.has(b) { @has(b) }
       }
     }
 
-    proof search_is_bounded(graph, @parents.key_at(0), @parents.keys())
-    @extend(at, steps(graph, @direction, @parents.key_at(at)), allowed)
+    proof search_is_bounded(graph, @reached.key_at(0), @reached.keys())
+    @extend(at, steps(graph, @direction, @reached.key_at(at)), allowed)
     at += 1
   }
 }
@@ -119,12 +108,12 @@ pub proof fn stays_apart(
   require grown.is_real(graph), grown.grew_through(earlier, gate, allowed)
   require opposite.direction != grown.direction, opposite.covers(graph, allowed)
   require opposite.is_apart_from(graph, gate), grown.has(id), not earlier.has(id)
-  decreases grown.parents.position(id) else 0
+  decreases grown.reached.position(id) else 0
 
   claim opposite.is_apart_from(graph, id)
 
-  if id != gate and grown.parents.position(id) is some(at) {
-    parent = grown.parents.key_at(grown.parents.value_at(at))
+  if id != gate and grown.reached.position(id) is some(at) {
+    parent = grown.reached.key_at(grown.parents[at])
     stays_apart(graph, allowed, earlier, grown, gate, opposite, parent)
   }
 }
@@ -138,86 +127,62 @@ pub spec fn Trail.is_apart_from(self, graph: WaitGraph, id: Id) -> Bool {
 // wind through a whole queue when one wait would get past it.
 pub fn Trail.find_link(self, graph: WaitGraph, id: Id) -> Size? {
   claim if result is some(at) {
-    at < @parents.size and is_step(graph, @direction, @parents.key_at(at), id)
+    at < @reached.size and is_step(graph, @direction, @reached.key_at(at), id)
   } else {
     @is_apart_from(graph, id)
   }
 
-  @earliest(steps(graph, @direction.opposite(), id))
-}
-
-fn Trail.earliest(self, ids: Set<Id>) -> Size? {
-  claim if result is some(at) {
-    at < @parents.size and ids.has(@parents.key_at(at))
-  } else {
-    every id: Id { not (ids.has(id) and @has(id)) }
-  }
-
-  if @parents.size < ids.size {
-    return Size(try @parents.keys().find_where(id => ids.has(id)))
-  }
-
-  Size(try ids.filter_map(id => @parents.position(id)).min())
+  first_in_both(@reached, steps(graph, @direction.opposite(), id))
 }
 
 // Adds those of `ids` that are allowed and new, as steps from the position `parent`.
 fn Trail.extend(edit self, parent: Size, ids: Set<Id>, allowed: Set<Id>) {
-  spec before = (old @parents).size
-  claim before <= @parents.size
+  spec before = (old @reached).size
+  claim before <= @reached.size
   claim every i in 0..before {
-    @parents.key_at(i) == (old @parents).key_at(i)
-      and @parents.value_at(i) == (old @parents).value_at(i)
+    @reached.key_at(i) == (old @reached).key_at(i) and @parents[i] == (old @parents)[i]
   }
 
-  claim every i in before..@parents.size {
-    ids.has(@parents.key_at(i)) and @parents.value_at(i) == parent
-  }
+  claim every i in before..@reached.size { ids.has(@reached.key_at(i)) and @parents[i] == parent }
 
   claim every id: Id {
     @has(id) == ((old self).has(id) or (ids.has(id) and allowed.has(id)))
   }
 
-  // `in_both` would do for either case, but making its list for every step slows a long loop down.
-  if ids.size <= allowed.size {
-    for id in ids {
-      if allowed.has(id) and not @parents.has(id) { @parents[id] = parent }
-    }
-  } else {
-    for id in in_both(ids, allowed) {
-      if not @parents.has(id) { @parents[id] = parent }
-    }
-  }
+  each_in_both(ids, allowed, id => {
+    if @reached.add(id) { @parents.push(parent) }
+  })
 }
 
 // Returns the steps from the start of the trail to a position on it.
 pub fn Trail.path_to(self, end: Size) -> List<Id> {
-  proved require end < @parents.size
-  proved require every i in 1..@parents.size { @parents.value_at(i) < i }
+  proved require end < @reached.size
+  proved require every i in 1..@reached.size { @parents[i] < i }
 
   claim result.size > 0
-    and result[0] == @parents.key_at(0)
-    and result[result.size - 1] == @parents.key_at(end)
+    and result[0] == @reached.key_at(0)
+    and result[result.size - 1] == @reached.key_at(end)
   claim every id in result { @has(id) }
   claim result.all_distinct(id => id)
   claim every i in 1..result.size {
-    @parents.position(result[i]) is some(at)
+    @reached.position(result[i]) is some(at)
       and at > 0
-      and result[i - 1] == @parents.key_at(@parents.value_at(at))
+      and result[i - 1] == @reached.key_at(@parents[at])
   }
 
-  var path: List<Id> = [@parents.key_at(end)], at = end
+  var path: List<Id> = [@reached.key_at(end)], at = end
   while at > 0 {
-    invariant path[0] == @parents.key_at(end) and path[path.size - 1] == @parents.key_at(at)
+    invariant path[0] == @reached.key_at(end) and path[path.size - 1] == @reached.key_at(at)
     invariant path.all_distinct(id => id)
-    invariant every id in path { @parents.position(id) is some(p) and p >= at }
+    invariant every id in path { @reached.position(id) is some(p) and p >= at }
     invariant every i in 1..path.size {
-      @parents.position(path[i - 1]) is some(p)
+      @reached.position(path[i - 1]) is some(p)
         and p > 0
-        and path[i] == @parents.key_at(@parents.value_at(p))
+        and path[i] == @reached.key_at(@parents[p])
     }
 
-    at = @parents.value_at(at)
-    path.push(@parents.key_at(at))
+    at = @parents[at]
+    path.push(@reached.key_at(at))
   }
 
   path.reversed()
@@ -241,5 +206,5 @@ pub fn leading_to(graph: WaitGraph, waiter: Id, allowed: Set<Id>) -> Set<Id> {
     misses_nobody(graph, :backward, chain, waiter, id => trail.has(id))
   }
 
-  Set.of(trail.parents.keys())
+  trail.reached
 }

@@ -1,4 +1,0 @@
-test "in_both keeps the first set's order, whichever is smaller" (first: [u8], second: [u8]) {
-  (ids, others) = (Set.of(first.map(id => Id(id % 16))), Set.of(second.map(id => Id(id % 16))))
-  expect in_both(ids, others) == ids.keys().filter(id => others.has(id))
-}
