@@ -10,16 +10,17 @@ must terminate
 
 part proofs/deadlock
 
+import ./aborting { has_victim }
 import ./loops { all_loops_have, covers_loops, is_loop }
 import ./passes { has_passer, is_passed }
 import ./policy { Policy }
 import ./search
-import ./victims { has_victim }
+import ./victims
 import ./waits { WaitGraph }
 
 pub type Id = policy.Id
 pub type Transaction = policy.Transaction
-pub type Abort = victims.Abort
+pub type Abort = aborting.Abort
 pub type Pass = passes.Pass
 
 // What breaks the loops that a queued wait closed. The passes come first, in order.
@@ -273,7 +274,7 @@ fn abort_victims(
 
   claim victims.are_right(old graph, policy, waiter, result)
   claim victims.lose_to_rivals(old graph, policy, result)
-  claim victims.are_ended(old graph, result, graph)
+  claim aborting.are_ended(old graph, result, graph)
   claim every id: Id {
     aborted.has(id) == ((old aborted).has(id) or has_victim(result, id))
   }
@@ -281,7 +282,7 @@ fn abort_victims(
   claim every chain: List<Id> { not is_loop(graph, chain) }
 
   aborts = victims.choose(graph, policy, waiter, suspects)
-  victims.abort_all(edit graph, edit aborted, aborts)
+  aborting.abort_all(edit graph, edit aborted, aborts)
   proof no_loop_is_left(old graph, waiter, aborts, graph)
   aborts
 }

@@ -2,10 +2,40 @@
 
 part of victims
 
-spec fn follow_the_rules(graph: WaitGraph, policy: Policy, waiter: Id, aborts: [Abort]) -> Bool {
-  are_all_needed(graph, waiter, aborts)
-    and break_all_loops(graph, waiter, aborts)
-    and are_fair(graph, policy, waiter, aborts)
+// The waits and the reports are the same, apart from how much work the background ones have done.
+spec fn are_twins(graph: WaitGraph, twin: WaitGraph) -> Bool {
+  every a: Id, b: Id { graph.waits(a, b) == twin.waits(a, b) } and every id: Id {
+    if graph.report(id) is some(ours) and twin.report(id) is some(theirs) and ours.is_background {
+      theirs == Transaction { ..ours, work: theirs.work }
+    } else {
+      graph.report(id) == twin.report(id)
+    }
+  }
+}
+
+// How much work a background transaction has done never decides whether an ordinary one is aborted.
+pub proof fn background_work_is_ignored(
+  graph: WaitGraph,
+  twin: WaitGraph,
+  policy: Policy,
+  waiter: Id,
+  suspects: Set<Id>,
+  twin_suspects: Set<Id>,
+) {
+  require are_twins(graph, twin)
+  require covers_loops(graph, waiter, suspects), covers_loops(twin, waiter, twin_suspects)
+
+  claim if choose(graph, policy, waiter, suspects) returns ours
+      and choose(twin, policy, waiter, twin_suspects) returns theirs {
+    every id: Id {
+      is_background(graph, id) or has_victim(ours, id) == has_victim(theirs, id)
+    }
+  }
+
+  if choose(graph, policy, waiter, suspects) returns ours
+      and choose(twin, policy, waiter, twin_suspects) returns theirs {
+    twins_lose_the_same(graph, twin, policy, waiter, ours, theirs)
+  }
 }
 
 proof fn twins_lose_the_same(
@@ -17,8 +47,7 @@ proof fn twins_lose_the_same(
   theirs: [Abort],
 ) {
   require are_twins(graph, twin)
-  require follow_the_rules(graph, policy, waiter, ours),
-    follow_the_rules(twin, policy, waiter, theirs)
+  require are_right(graph, policy, waiter, ours), are_right(twin, policy, waiter, theirs)
 
   claim every id: Id {
     is_background(graph, id) or has_victim(ours, id) == has_victim(theirs, id)
@@ -48,8 +77,7 @@ proof fn twin_aborts_it_too(
   abort: Abort,
 ) {
   require are_twins(graph, twin), ours.has(abort), not is_background(graph, abort.victim)
-  require follow_the_rules(graph, policy, waiter, ours),
-    follow_the_rules(twin, policy, waiter, theirs)
+  require are_right(graph, policy, waiter, ours), are_right(twin, policy, waiter, theirs)
 
   claim has_victim(theirs, abort.victim)
 

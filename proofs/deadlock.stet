@@ -29,9 +29,7 @@ proof fn loops_are_new(before: WaitGraph, after: WaitGraph, waiter: Id) {
 proof fn no_loop_is_left(before: WaitGraph, waiter: Id, aborts: [Abort], after: WaitGraph) {
   require all_loops_have(before, waiter), victims.break_all_loops(before, waiter, aborts)
   require every a: Id, b: Id {
-    if after.waits(a, b) {
-      before.waits(a, b) and every abort in aborts { abort.victim != a }
-    }
+    if after.waits(a, b) { before.waits(a, b) and not has_victim(aborts, a) }
   }
 
   claim every chain: List<Id> { not is_loop(after, chain) }

@@ -76,6 +76,11 @@ proof fn subset_loses_no_more(graph: WaitGraph, part: [Abort], whole: [Abort]) {
   subset_loses_no_more(graph, part[..part.size - 1], whole.without(at))
 }
 
+// `id` is a background one that isn't protected, and so goes before any other kind.
+spec fn gives_way(graph: WaitGraph, policy: Policy, id: Id) -> Bool {
+  graph.report(id) is some(report) and report.is_background and report.retries < policy.patience
+}
+
 // One that's in every loop is in each victim's chain. So if it's an unprotected background one,
 // they all are.
 proof fn usual_victims_go_first(graph: WaitGraph, policy: Policy, waiter: Id, usual: [Abort]) {
