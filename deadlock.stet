@@ -281,6 +281,8 @@ fn abort_victims(
 
   claim every chain: List<Id> { not is_loop(graph, chain) }
 
+  if suspects.is_empty() { return [] }
+
   aborts = victims.choose(graph, policy, waiter, suspects)
   aborting.abort_all(edit graph, edit aborted, aborts)
   proof no_loop_is_left(old graph, waiter, aborts, graph)

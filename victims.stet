@@ -79,8 +79,6 @@ fn cheapest_of_each_loop(
   claim are_cheapest_of_each_loop(graph, policy, waiter, result)
   claim every abort in result { graph.report(abort.victim) is not none }
 
-  if suspects.is_empty() { return [] }
-
   candidates = ranked(graph, policy, suspects)
   var aborts = List<Abort>(), spared = Spared(graph, waiter)
   for at, candidate in reverse candidates {
