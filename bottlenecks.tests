@@ -1,17 +1,12 @@
-import ./policy { Transaction }
+import ./fixtures { graph_of, waiting }
 
 // Returns what's found in the loop 0 -> 1 -> 2 -> 3 -> 4 -> 0, with some other waits added.
 fn found_with(others: [(Id, Id)]) -> List<Id> {
-  var graph = WaitGraph()
-  for id in u64(0)..5 {
-    graph.set_waits(Transaction { id, job: 1, work: 0 }, [(id + 1) % 5])
-  }
-
-  for (id, holder) in others {
-    graph.set_waits(Transaction { id, job: 1, work: 0 }, graph.blockers_of(id).keys() + [holder])
-  }
-
-  find(graph, [0, 1, 2, 3, 4])
+  chain: List<Id> = [0, 1, 2, 3, 4]
+  pairs = chain.map(id => (id, (id + 1) % 5)) + others
+  waits =
+    pairs.map(((id, _)) => waiting(id, pairs.filter(pair => pair.0 == id).map(pair => pair.1)))
+  find(graph_of(waits), chain)
 }
 
 test "a wait that leads nowhere rules nobody out" {

@@ -1,4 +1,4 @@
-fn working(id: Id, work: u64) -> Transaction { Transaction { id, job: 1, work } }
+import ./fixtures { working }
 
 // Returns a breaker in which 1 and 2 have deadlocked, and 1 has been named.
 fn after_deadlock() -> Breaker {
@@ -31,23 +31,18 @@ test "a wait goes on when one of its holders finishes, or another stops waiting"
 
 test "a wait is for all that it names, though one of them is free or has finished" {
   var breaker = Breaker(3)
-  expect breaker.wait(Transaction { id: 1, job: 1, work: 0 }, [2, 3]).is_empty()
+  expect breaker.wait(working(1, 0), [2, 3]).is_empty()
   if each(false, true) { breaker.finish(3) }
-  expect breaker.wait(Transaction { id: 2, job: 2, work: 0 }, [1])
-    == [Abort { victim: 2, chain: [2, 1] }]
+  expect breaker.wait(working(2, 0), [1]) == [Abort { victim: 2, chain: [2, 1] }]
 }
 
 test "the cheapest of each loop go, though another group would lose less" {
   var breaker = Breaker(3)
-  for id in u64(4)..=6 {
-    expect breaker.wait(Transaction { id, job: id, work: 10 }, [1]).is_empty()
-  }
+  for id in u64(4)..=6 { expect breaker.wait(working(id, 10), [1]).is_empty() }
 
-  for id in u64(2)..=3 {
-    expect breaker.wait(Transaction { id, job: id, work: 11 }, [4, 5, 6]).is_empty()
-  }
+  for id in u64(2)..=3 { expect breaker.wait(working(id, 11), [4, 5, 6]).is_empty() }
 
-  aborts = breaker.wait(Transaction { id: 1, job: 1, work: 31 }, [2, 3])
+  aborts = breaker.wait(working(1, 31), [2, 3])
   expect aborts.map(abort => abort.victim).sorted() == [4, 5, 6]
 }
 

@@ -1,7 +1,7 @@
-// These all have the same job, so a tie between two of them comes down to their ids.
-fn working(id: Id, work: u64, retries: u32 = 0) -> Transaction {
-  Transaction { id, job: 1, work, retries }
-}
+import ./fixtures { working }
+
+// A tie between two of these comes down to their ids.
+fn of_one_job(transaction: Transaction) -> Transaction { Transaction { ..transaction, job: 1 } }
 
 // Returns the id of the one that's aborted.
 fn loser(a: Transaction, b: Transaction, patience: u32 = 3) -> Id {
@@ -17,7 +17,7 @@ test "the one with less work goes, even if it's older and has been retried" {
 test "equal work is settled by fewer retries, then the younger job, then the higher id" {
   expect loser(working(1, 5), working(2, 5, retries: 1)) == 1
   expect loser(Transaction { id: 1, job: 9, work: 5 }, Transaction { id: 2, job: 8, work: 5 }) == 1
-  expect loser(working(1, 5), working(2, 5)) == 2
+  expect loser(of_one_job(working(1, 5)), of_one_job(working(2, 5))) == 2
 }
 
 test "a protected job outlasts any amount of work" {
@@ -33,6 +33,7 @@ test "of two protected jobs the younger goes, whatever their work and retries" {
 
 test "with no patience, the younger job always goes" {
   expect loser(working(1, 0), working(2, 100), patience: 0) == 2
+  expect loser(of_one_job(working(1, 0)), of_one_job(working(2, 100)), patience: 0) == 2
 }
 
 fn marked(transaction: Transaction, is_background: Bool = true) -> Transaction {

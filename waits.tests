@@ -1,3 +1,5 @@
+import ./fixtures { graph_of, waiting, working }
+
 type Few = u64 where it < 4
 type Step = wait(Few, List<Few>) | remove_waiter(Few) | remove_blocker(Few)
 
@@ -6,7 +8,7 @@ test "a graph agrees with a list of pairs, and keeps nothing once it's emptied" 
   for step in steps {
     match step {
       :wait(waiter, holders) => {
-        graph.set_waits(Transaction { id: waiter, job: 1, work: 0 }, holders.map(id => Id(id)))
+        graph.set_waits(working(waiter, 0), holders.map(id => Id(id)))
         pairs.retain(pair => pair.0 != waiter)
         for holder in holders { pairs.push((waiter, holder)) }
       }
@@ -34,26 +36,20 @@ test "a graph agrees with a list of pairs, and keeps nothing once it's emptied" 
 
 test "a new wait replaces what was reported with the last one" {
   var graph = WaitGraph()
-  graph.set_waits(Transaction { id: 1, job: 1, work: 5 }, [2])
-  graph.set_waits(Transaction { id: 1, job: 1, work: 8 }, [3])
-  expect graph.report(1) == Transaction { id: 1, job: 1, work: 8 }
+  graph.set_waits(working(1, 5), [2])
+  graph.set_waits(working(1, 8), [3])
+  expect graph.report(1) == working(1, 8)
   expect graph.report(3) is none
 }
 
-fn waiting(id: Id) -> Transaction { Transaction { id, job: 1, work: 0 } }
-
 // 2 waits on the holder 1, and 3 and 4 have queued behind it.
 fn queue() -> WaitGraph {
-  var graph = WaitGraph()
-  graph.set_waits(waiting(2), [1])
-  graph.set_queued_waits(waiting(3), [], [2])
-  graph.set_queued_waits(waiting(4), [], [2, 3, 3])
-  graph
+  graph_of([waiting(2, [1]), waiting(3, ahead: [2]), waiting(4, ahead: [2, 3, 3])])
 }
 
 test "one that's named as ahead is a holder if it's in both lists, or isn't waiting" {
   var graph = queue()
-  graph.set_queued_waits(waiting(5), [2], [1, 2, 3])
+  graph.set_queued_waits(working(5, 0), [2], [1, 2, 3])
   expect graph.blockers_of(5) == Set.of([1, 2, 3])
   expect graph.blockers_of(5).filter(id => graph.is_behind(5, id)) == Set.of([3])
 }
@@ -62,16 +58,16 @@ test "reporting again keeps a place and a count, and stopping loses both for goo
   var graph = queue()
   graph.count_passed(Set.of([1, 3]))
   if each(true, false) {
-    graph.set_waits(waiting(3), [2])
+    graph.set_waits(working(3, 0), [2])
   } else {
-    graph.set_queued_waits(waiting(3), [2], [])
+    graph.set_queued_waits(working(3, 0), [2], [])
   }
 
   expect graph.is_behind(4, 3) and not graph.is_behind(3, 2)
   expect graph.times_passed(3) == 1 and graph.times_passed(1) == 0
 
   graph.remove_waiter(3)
-  graph.set_waits(waiting(3), [2])
+  graph.set_waits(working(3, 0), [2])
   expect graph.waits(4, 3) and not graph.is_behind(4, 3) and graph.times_passed(3) == 0
 }
 

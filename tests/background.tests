@@ -1,7 +1,8 @@
 // Worked cases of background transactions, with each answer written as its log lines.
 
 import deadlock { Breaker, Id, Transaction }
-import ./helpers { plain, queued, working }
+import /fixtures { working }
+import ./helpers { plain, queued }
 
 fn background(id: Id, work: u64) -> Transaction {
   Transaction { ..working(id, work), is_background: true }

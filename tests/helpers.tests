@@ -2,8 +2,6 @@
 
 import deadlock { Breaker, Id, Transaction }
 
-pub fn working(id: Id, work: u64) -> Transaction { Transaction { id, job: id, work } }
-
 fn line(action: Str, chain: [Id]) -> Text {
   path = (chain + [chain[0]]).map(id => "{id}").join(" -> ")
   "{action} to break {path}"

@@ -189,32 +189,27 @@ type Step =
   | stop_waiting(Few)
   | finish(Few)
 
+fn as_ids(ids: [Few]) -> List<Id> { ids.map(id => Id(id)) }
+
+// The job is often drawn as 0, and refusals alone would leave few loops to break. So such a waiter
+// tries again with a job.
+fn attempts(report: Transaction, id: Id) -> List<Transaction> {
+  waiter = Transaction { ..report, id }
+  if waiter.job == 0 { [waiter, Transaction { ..waiter, job: 1 }] } else { [waiter] }
+}
+
 test "any steps give the model's answers, and leave nothing behind" (patience: u32, steps: [Step]) {
   var breaker = Breaker(patience), model = Model { patience }
   for step in steps {
     match step {
       :wait(report, id, holders) => {
-        ids = holders.map(holder => Id(holder))
-        waiter = Transaction { ..report, id }
-        _ = check_wait(edit breaker, edit model, waiter, ids)
-
-        // The job is often drawn as 0, and refusals alone would leave few loops to break.
-        if waiter.job == 0 {
-          _ = check_wait(edit breaker, edit model, Transaction { ..waiter, job: 1 }, ids)
+        for waiter in attempts(report, id) {
+          _ = check_wait(edit breaker, edit model, waiter, as_ids(holders))
         }
       }
-      :wait_queued(report, id, some_holders, some_ahead) => {
-        (holders, ahead) = (some_holders.map(each => Id(each)), some_ahead.map(each => Id(each)))
-        waiter = Transaction { ..report, id }
-        _ = check_queued(edit breaker, edit model, waiter, holders, ahead)
-        if waiter.job == 0 {
-          _ = check_queued(
-            edit breaker,
-            edit model,
-            Transaction { ..waiter, job: 1 },
-            holders,
-            ahead,
-          )
+      :wait_queued(report, id, holders, ahead) => {
+        for waiter in attempts(report, id) {
+          _ = check_queued(edit breaker, edit model, waiter, as_ids(holders), as_ids(ahead))
         }
       }
       :stop_waiting(id) => {

@@ -1,7 +1,8 @@
 // Worked cases of queued waits, with each answer written as its log lines.
 
 import deadlock { Breaker, Id, Transaction }
-import ./helpers { plain, queued, working }
+import /fixtures { working }
+import ./helpers { plain, queued }
 
 // The writer 2 waits on the holder 1, and the reader 3 is queued behind the writer.
 fn opening(patience: u32 = 3) -> Breaker {
