@@ -5,11 +5,12 @@ set -e
 stet build --lib c deadlock.stet -o hosts/go/lib
 cd hosts/go
 go vet ./...
+go test -race -count=1 -timeout 120s ./...
 
-# The tests of cost each use one goroutine, so the race detector would only slow them down.
-timed='Cheap|Cost|Slow'
-go test -race -skip "$timed" -count=1 -timeout 120s ./...
-go test -run "$timed" -count=1 -timeout 120s ./...
+# cost_test.go isn't built with the race detector, so its tests get a run of their own.
+timed=$(sed -n 's/^func \(Test[^(]*\).*/\1/p' cost_test.go | paste -s -d '|' -)
+go test -run "^($timed)\$" -count=1 -timeout 120s .
+
 go run ./cmd/bank | grep "^30 jobs committed"
 
 # A service that vendors its dependencies only gets the files that Go knows the package needs.

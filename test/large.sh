@@ -7,5 +7,4 @@ trap 'rm -rf "$package"' EXIT
 cp hosts/go/*.go hosts/go/go.mod hosts/go/library.c "$package"
 stet build --lib c deadlock.stet -o "$package/lib"
 cd "$package"
-go vet -tags large .
-go test -tags large -run '^TestLarge' -count=1 -timeout 300s -v .
+DEADLOCK_LARGE=1 go test -run '^TestLarge' -count=1 -timeout 300s -v .

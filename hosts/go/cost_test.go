@@ -1,42 +1,29 @@
+//go:build !race
+
 package deadlock
 
-// These tests compare the cost of some calls with the cost of recording the waits around them, so
-// that they don't depend on the machine's speed.
+// These tests compare the cost of some calls with the cost of others, such as recording the waits around
+// them, so that they don't depend on the machine's speed.
+//
+// Each uses one goroutine, so the race detector would only slow them down, and this file isn't built
+// with it. test/hosts.sh runs every test in this file without it.
 
 import (
+	"fmt"
 	"math/rand/v2"
-	"syscall"
+	"slices"
 	"testing"
 	"time"
 )
 
-// cpuTime returns what f cost, without the time that a busy machine gave to other programs.
-func cpuTime(t *testing.T, f func()) time.Duration {
-	used := func() time.Duration {
-		var usage syscall.Rusage
-		must(t, syscall.Getrusage(syscall.RUSAGE_SELF, &usage))
-		return time.Duration(usage.Utime.Nano() + usage.Stime.Nano())
-	}
-	start := used()
-	f()
-	return used() - start
-}
+// What a wait costs when it closes no loop.
 
-func expectCost(t *testing.T, limit time.Duration, f func()) {
-	t.Helper()
-	cost := cpuTime(t, f)
-	t.Logf("took %v, with a limit of %v", cost, limit)
-	if cost > limit {
-		t.FailNow()
+func BenchmarkWaitAndFinish(t *testing.B) {
+	b := newBreaker(t)
+	for id := range ID(t.N) {
+		wait(t, b, Transaction{ID: id + 1, Job: 1}, id)
+		must(t, b.Finish(id+1))
 	}
-}
-
-func idsFrom(first ID, count int) []ID {
-	ids := make([]ID, count)
-	for i := range ids {
-		ids[i] = first + ID(i)
-	}
-	return ids
 }
 
 // reportQueue has each writer wait on all that are ahead of it, as README.md asks.
@@ -83,6 +70,122 @@ func TestReportsThatAddNoWaitAreCheap(t *testing.T) {
 		}
 	})
 }
+
+// A transaction's follower has its ID plus this.
+const follower = 10_000_000
+
+// expectCheapToJoin has each of ids join a pile-up, first with its follower reporting just after it,
+// and then just before. Each pile-up is then given to closeLoop.
+func expectCheapToJoin(t *testing.T, ids []ID, join func(b *Breaker, at int), closeLoop func(*Breaker)) {
+	cost := func(isFollowed bool) time.Duration {
+		b := newBreaker(t)
+		defer b.Close()
+		joining := cpuTime(t, func() {
+			for at, id := range ids {
+				if !isFollowed {
+					join(b, at)
+				}
+				expectAborts(t, wait(t, b, transaction(id+follower), id), "[]")
+				if isFollowed {
+					join(b, at)
+				}
+			}
+		})
+		closeLoop(b)
+		return joining
+	}
+	alone, followed := cost(false), cost(true)
+	t.Logf("joining took %v with a follower, and %v with none", followed, alone)
+	if followed > 5*alone {
+		t.Fail()
+	}
+}
+
+func TestALongLineIsCheapToJoin(t *testing.T) {
+	line := idsFrom(2, 20_000)
+	expectCheapToJoin(t, line, func(b *Breaker, at int) {
+		expectAborts(t, wait(t, b, transaction(line[at]), line[at]-1), "[]")
+	}, func(b *Breaker) {
+		chain := append(slices.Clone(line), 1)
+		slices.Reverse(chain)
+		expectAborts(t, wait(t, b, transaction(1), 20_001), "["+Abort{Victim: 20_001, Chain: chain}.String()+"]")
+	})
+}
+
+func TestLargeQueueIsCheapToJoin(t *testing.T) {
+	skipUnlessLarge(t)
+	writers := idsFrom(2, 4000)
+	expectCheapToJoin(t, writers, func(b *Breaker, at int) {
+		tangle{{writers[at], []ID{1}, writers[:at]}}.record(t, b)
+	}, func(b *Breaker) {
+		passes, aborts := waitQueued(t, b, transaction(1), []ID{4001 + follower}, nil)
+		if passes != nil || len(aborts) != 1 || aborts[0].Victim != 4001+follower {
+			t.Fatalf("got %v and %v", passes, aborts)
+		}
+	})
+}
+
+func TestAShortWaitIsCheapForOneThatACrowdWaitsOn(t *testing.T) {
+	waitOften := func(waiters int) func() {
+		b := newBreaker(t)
+		for _, id := range idsFrom(10, waiters) {
+			wait(t, b, transaction(id), 1)
+		}
+		wait(t, b, transaction(2), 3)
+		return func() {
+			for range 20_000 {
+				expectAborts(t, wait(t, b, transaction(1), 2), "[]")
+				must(t, b.StopWaiting(1))
+			}
+		}
+	}
+	expectCost(t, 5*cpuTime(t, waitOften(1)), waitOften(crowd))
+}
+
+// 1 waits on 2. Whatever leads to 1 and on from 2, that costs about what recording the smaller side does.
+func TestAWaitWithNoLoopCostsOnlyItsSmallerSide(t *testing.T) {
+	rng := rand.New(rand.NewPCG(1, 2))
+	anySide := func(root ID, size int) side {
+		return side{
+			root: root, isForward: root == 2, isQueued: rng.IntN(2) == 0,
+			size: size, stem: rng.IntN(3), shape: shape(rng.IntN(int(shapes))),
+		}
+	}
+	for range 80 {
+		few, root := rng.IntN(1<<rng.IntN(9)+1), ID(1+rng.IntN(2))
+		smaller, larger := anySide(root, few).draw(rng, 100), anySide(3-root, 20_000).draw(rng, 1000)
+
+		rounds := 2000 / (few + 10)
+		recording := cpuTime(t, func() {
+			for range rounds {
+				b := newBreaker(t)
+				wait(t, b, transaction(3), 4)
+				smaller.record(t, b)
+				b.Close()
+			}
+		})
+
+		b, isQueued := newBreaker(t), rng.IntN(2) == 0
+		smaller.record(t, b)
+		larger.record(t, b)
+		waiting := leastTime(t, func() {
+			for range rounds {
+				if isQueued {
+					tangle{{1, nil, []ID{2}}}.record(t, b)
+				} else {
+					expectAborts(t, wait(t, b, transaction(1), 2), "[]")
+				}
+				must(t, b.StopWaiting(1))
+			}
+		})
+		b.Close()
+		if waiting > 5*recording {
+			t.Errorf("with %d waits on the smaller side, waiting took %v and recording %v", few, waiting, recording)
+		}
+	}
+}
+
+// What it costs to break loops.
 
 // Writers and then readers queue for a lock. Its holder is stuck, by way of 9000, behind one
 // that now waits on all the readers.
@@ -133,40 +236,6 @@ func TestBreakingLoopsCostsAboutAsMuchAsRecordingThem(t *testing.T) {
 		})
 		b.Close()
 	}
-}
-
-// tangle lists some waits, of which the last closes the loops. Jobs start again with each thousand
-// IDs, so that passers come from all over it.
-type tangle []struct {
-	id             ID
-	holders, ahead []ID
-}
-
-func (waits *tangle) add(id ID, holders, ahead []ID) {
-	*waits = append(*waits, tangle{{id, holders, ahead}}...)
-}
-
-// costOfEach reports the waits, and returns what the last one cost for each pass or abort. Those with
-// no holders have done no work, so they're aborted if it's a plain wait, and pass if it's a queued one.
-func (waits tangle) costOfEach(t *testing.T, isQueued bool, want int) time.Duration {
-	b := newBreaker(t)
-	defer b.Close()
-	for _, each := range waits[:len(waits)-1] {
-		work := uint64(min(len(each.holders), 1)) << 40
-		waitQueued(t, b, Transaction{ID: each.id, Job: 1 + uint64(each.id%1000), Work: work}, each.holders, each.ahead)
-	}
-
-	last := waits[len(waits)-1]
-	waiter := Transaction{ID: last.id, Job: 1, Retries: 3}
-	return cpuTime(t, func() {
-		if !isQueued {
-			if aborts := wait(t, b, waiter, last.holders...); len(aborts) != want {
-				t.Fatalf("got %d aborts, want %d", len(aborts), want)
-			}
-		} else if passes, aborts := waitQueued(t, b, waiter, last.holders, nil); len(passes) != want || aborts != nil {
-			t.Fatalf("got %d passes and %d aborts, want %d passes", len(passes), len(aborts), want)
-		}
-	}) / time.Duration(want)
 }
 
 // A pass begins as many waits as it ends, so it can cost a few times as much as an abort. Searching
@@ -230,5 +299,85 @@ func TestPassesCostAboutAsMuchAsAborts(t *testing.T) {
 				t.Fail()
 			}
 		})
+	}
+}
+
+// What those outside a deadlock add to the cost of breaking it.
+
+// Even one look at each of the crowd takes about a hundredth of what recording them did.
+func TestACrowdBehindThePasserDoesNotSlowItDown(t *testing.T) {
+	share := func(isQueued bool, want string) float64 {
+		b := newBreaker(t)
+		defer b.Close()
+		recording := cpuTime(t, func() {
+			tangle{{2, []ID{1}, nil}, {3, nil, []ID{2}}}.record(t, b)
+			for _, id := range idsFrom(10, crowd) {
+				wait(t, b, transaction(id), 3)
+			}
+		})
+
+		var passes []Pass
+		var aborts []Abort
+		breaking := cpuTime(t, func() {
+			if isQueued {
+				passes, aborts = waitQueued(t, b, transaction(1), []ID{3}, nil)
+			} else {
+				aborts = wait(t, b, transaction(1), 3)
+			}
+		})
+		if got := fmt.Sprint(passes, aborts); got != want {
+			t.Fatalf("got %s, want %s", got, want)
+		}
+		t.Logf("%s took %v, and recording %v", want, breaking, recording)
+		return float64(breaking) / float64(recording)
+	}
+
+	for isQueued, want := range map[bool]string{
+		false: "[] [abort 3 to break 1 -> 3 -> 2 -> 1]",
+		true:  "[let 3 pass to break 1 -> 3 -> 2 -> 1] []",
+	} {
+		if min(share(isQueued, want), share(isQueued, want), share(isQueued, want)) > 0.01 {
+			t.Fail()
+		}
+	}
+}
+
+// among returns the loop 1 -> 4 -> 3 -> 2 -> 1, in which 3 may pass, with bystanders at one member.
+func among(rng *rand.Rand, bystanders side) tangle {
+	loop := tangle{{2, []ID{1}, nil}, {3, nil, []ID{2}}, {4, []ID{3}, nil}, {1, []ID{4}, nil}}
+
+	// A member has just one report, so it leads on to the bystanders by way of 9.
+	for i := range loop {
+		if member := &loop[i]; bystanders.isForward && member.id == bystanders.root {
+			bystanders.root = 9
+			if member.holders == nil {
+				member.ahead = append(member.ahead, 9)
+			} else {
+				member.holders = append(member.holders, 9)
+			}
+		}
+	}
+	return append(bystanders.draw(rng, 100), loop...)
+}
+
+func TestAPassCostsAboutAsMuchAsAnAbortAmongAnyBystanders(t *testing.T) {
+	// A call that ignores the bystanders is too short to time more closely than this.
+	const noise = 50 * time.Microsecond
+
+	rng := rand.New(rand.NewPCG(1, 2))
+	for shape := range shapes {
+		for _, member := range idsFrom(1, 4) {
+			for kind := range 4 {
+				bystanders := side{root: member, isForward: kind < 2, isQueued: kind%2 == 0, size: 10_000, shape: shape}
+				waits, aborting, passing := among(rng, bystanders), time.Hour, time.Hour
+				for range 3 {
+					aborting = min(aborting, waits.costOfEach(t, false, 1))
+					passing = min(passing, waits.costOfEach(t, true, 1))
+				}
+				if passing > 4*aborting+noise {
+					t.Errorf("among %+v, the pass took %v and the abort %v", bystanders, passing, aborting)
+				}
+			}
+		}
 	}
 }

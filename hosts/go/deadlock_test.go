@@ -2,46 +2,11 @@ package deadlock
 
 import (
 	"errors"
-	"fmt"
 	"math"
 	"sync"
 	"sync/atomic"
 	"testing"
 )
-
-func newBreaker(t testing.TB) *Breaker {
-	b, err := New(3)
-	must(t, err)
-	t.Cleanup(b.Close)
-	return b
-}
-
-func must(t testing.TB, err error) {
-	if err != nil {
-		t.Helper()
-		t.Fatal(err)
-	}
-}
-
-func wait(t testing.TB, b *Breaker, waiter Transaction, holders ...ID) []Abort {
-	aborts, err := b.Wait(waiter, holders...)
-	must(t, err)
-	return aborts
-}
-
-func expectAborts(t *testing.T, got []Abort, want string) {
-	t.Helper()
-	if fmt.Sprint(got) != want {
-		t.Fatalf("got %v, want %s", got, want)
-	}
-}
-
-func expectIdle(t *testing.T, b *Breaker, want bool) {
-	t.Helper()
-	if idle, err := b.IsIdle(); idle != want || err != nil {
-		t.Fatalf("IsIdle() = %v, %v, want %v", idle, err, want)
-	}
-}
 
 // In each case the field that's named is what saves transaction 2, which would lose a tie.
 func TestEveryFieldArrives(t *testing.T) {
@@ -138,18 +103,6 @@ func TestEveryCallFailsOnABreakerThatIsNotOpen(t *testing.T) {
 			b.Close()
 			expectClosed()
 		})
-	}
-}
-
-func TestRunningOutOfMemoryIsAnError(t *testing.T) {
-	b := newBreaker(t)
-	b.state.heap.limit = 1 << 20
-	var err error
-	for id := ID(1); err == nil && id < 1_000_000; id++ {
-		_, err = b.Wait(Transaction{ID: id, Job: 1}, 0)
-	}
-	if !errors.Is(err, ErrLost) || !errors.Is(b.Finish(1), ErrLost) {
-		t.Fatalf("got %v, and then %v", err, b.Finish(1))
 	}
 }
 

@@ -1,8 +1,6 @@
-//go:build large && linux
-
 package deadlock
 
-// These tests ask for an answer of 512 MB, in a process of its own whose memory is limited.
+// These tests are about the memory that a breaker keeps, and what happens when there is no more.
 
 import (
 	"errors"
@@ -16,8 +14,50 @@ import (
 	"testing"
 )
 
+func TestEndedWaitsFreeTheirMemory(t *testing.T) {
+	b := newBreaker(t)
+	deadlock := func(id ID) {
+		wait(t, b, Transaction{ID: id, Job: 1}, id+1)
+		wait(t, b, Transaction{ID: id + 1, Job: 1}, id)
+		must(t, b.Finish(id))
+		must(t, b.Finish(id+1))
+
+		wait(t, b, Transaction{ID: id, Job: 1}, id+1)
+		waitQueued(t, b, Transaction{ID: id + 1, Job: 1}, nil, []ID{id})
+		must(t, b.Finish(id))
+		must(t, b.Finish(id+1))
+	}
+	for id := range ID(1000) {
+		deadlock(id)
+	}
+	warm := b.state.heap.size
+	for id := range ID(crowd) {
+		deadlock(id)
+	}
+	if b.state.heap.size > warm {
+		t.Fatalf("the heap grew from %d to %d bytes", warm, b.state.heap.size)
+	}
+}
+
+func TestRunningOutOfMemoryIsAnError(t *testing.T) {
+	b := newBreaker(t)
+	b.state.heap.limit = 1 << 20
+	var err error
+	for id := ID(1); err == nil && id < 1_000_000; id++ {
+		_, err = b.Wait(Transaction{ID: id, Job: 1}, 0)
+	}
+	if !errors.Is(err, ErrLost) || !errors.Is(b.Finish(1), ErrLost) {
+		t.Fatalf("got %v, and then %v", err, b.Finish(1))
+	}
+}
+
+// The rest ask for an answer of 512 MB, in a process of its own whose memory is limited.
+
 // limitedTo runs the present test again in a new process with that much data, and calls f there.
 func limitedTo(t *testing.T, megabytes uint64, f func()) {
+	if runtime.GOOS != "linux" {
+		t.Skip("needs Linux's RLIMIT_DATA")
+	}
 	if os.Getenv("DEADLOCK_TEST") == t.Name() {
 		must(t, syscall.Setrlimit(syscall.RLIMIT_DATA, &syscall.Rlimit{Cur: megabytes << 20, Max: megabytes << 20}))
 		f()
@@ -46,10 +86,10 @@ func expectHugeAnswer(t *testing.T, isQueued bool, passers int, want error) {
 	}
 	wait(t, b, working(2, 9), 3, 108_000)
 	for _, id := range readers[:passers] {
-		waitQueued(t, b, job(id), nil, []ID{2})
+		waitQueued(t, b, transaction(id), nil, []ID{2})
 	}
 	for _, id := range readers[passers:] {
-		wait(t, b, job(id), 2)
+		wait(t, b, transaction(id), 2)
 	}
 
 	var passes []Pass
@@ -84,6 +124,7 @@ func expectHugeAnswer(t *testing.T, isQueued bool, passers int, want error) {
 }
 
 func TestLargeAnswerArrivesOrIsAnError(t *testing.T) {
+	skipUnlessLarge(t)
 	for megabytes, want := range map[uint64]error{500: ErrLost, 800: ErrLost, 1200: nil} {
 		t.Run(fmt.Sprintf("in %d MB", megabytes), func(t *testing.T) {
 			limitedTo(t, megabytes, func() { expectHugeAnswer(t, false, 0, want) })
@@ -93,6 +134,7 @@ func TestLargeAnswerArrivesOrIsAnError(t *testing.T) {
 
 // Whatever an answer is made of, it's an error unless there's room for it twice, and then it's whole.
 func TestLargeAnswersOfAnyKindNeedRoomTwice(t *testing.T) {
+	skipUnlessLarge(t)
 	rng := rand.New(rand.NewPCG(1, 2))
 	for _, kind := range []struct {
 		name     string
@@ -112,6 +154,7 @@ func TestLargeAnswersOfAnyKindNeedRoomTwice(t *testing.T) {
 }
 
 func TestLargeAnswerArrivesIfGoHasRoomAlready(t *testing.T) {
+	skipUnlessLarge(t)
 	limitedTo(t, 1400, func() {
 		garbage := make([]byte, 600<<20)
 		runtime.KeepAlive(garbage)

@@ -8,12 +8,6 @@ import (
 	"testing"
 )
 
-func waitQueued(t testing.TB, b *Breaker, waiter Transaction, holders, ahead []ID) ([]Pass, []Abort) {
-	passes, aborts, err := b.WaitQueued(waiter, holders, ahead)
-	must(t, err)
-	return passes, aborts
-}
-
 func TestPassesComeWithAborts(t *testing.T) {
 	b := newBreaker(t)
 	waitQueued(t, b, Transaction{ID: 2, Job: 2}, []ID{1}, nil)

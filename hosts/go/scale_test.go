@@ -1,12 +1,11 @@
 package deadlock
 
+// These tests check the answers to very large deadlocks. cost_test.go has the limits on time.
+
 import (
 	"testing"
 	"time"
 )
-
-// At this size a step that was quadratic would take minutes.
-const crowd = 200_000
 
 // closeLoops reports the last wait of a large deadlock, checks how many aborts it gets, and then
 // finishes everyone.
@@ -89,37 +88,4 @@ func TestManyPassesAtOnce(t *testing.T) {
 		must(t, b.Finish(id))
 	}
 	expectIdle(t, b, true)
-}
-
-func TestEndedWaitsFreeTheirMemory(t *testing.T) {
-	b := newBreaker(t)
-	deadlock := func(id ID) {
-		wait(t, b, Transaction{ID: id, Job: 1}, id+1)
-		wait(t, b, Transaction{ID: id + 1, Job: 1}, id)
-		must(t, b.Finish(id))
-		must(t, b.Finish(id+1))
-
-		wait(t, b, Transaction{ID: id, Job: 1}, id+1)
-		waitQueued(t, b, Transaction{ID: id + 1, Job: 1}, nil, []ID{id})
-		must(t, b.Finish(id))
-		must(t, b.Finish(id+1))
-	}
-	for id := range ID(1000) {
-		deadlock(id)
-	}
-	warm := b.state.heap.size
-	for id := range ID(crowd) {
-		deadlock(id)
-	}
-	if b.state.heap.size > warm {
-		t.Fatalf("the heap grew from %d to %d bytes", warm, b.state.heap.size)
-	}
-}
-
-func BenchmarkWaitAndFinish(t *testing.B) {
-	b := newBreaker(t)
-	for id := range ID(t.N) {
-		wait(t, b, Transaction{ID: id + 1, Job: 1}, id)
-		must(t, b.Finish(id+1))
-	}
 }
