@@ -319,11 +319,7 @@ func TestACrowdBehindThePasserDoesNotSlowItDown(t *testing.T) {
 		var passes []Pass
 		var aborts []Abort
 		breaking := cpuTime(t, func() {
-			if isQueued {
-				passes, aborts = waitQueued(t, b, transaction(1), []ID{3}, nil)
-			} else {
-				aborts = wait(t, b, transaction(1), 3)
-			}
+			passes, aborts = waitEitherWay(t, b, isQueued, transaction(1), []ID{3})
 		})
 		if got := fmt.Sprint(passes, aborts); got != want {
 			t.Fatalf("got %s, want %s", got, want)

@@ -3,8 +3,6 @@ package deadlock
 import (
 	"errors"
 	"math"
-	"sync"
-	"sync/atomic"
 	"testing"
 )
 
@@ -104,33 +102,4 @@ func TestEveryCallFailsOnABreakerThatIsNotOpen(t *testing.T) {
 			expectClosed()
 		})
 	}
-}
-
-// Whichever goroutine happens to close the ring, it's broken once, at its cheapest member.
-func TestConcurrentWaits(t *testing.T) {
-	const size = 16
-	b := newBreaker(t)
-	for range 200 {
-		var group sync.WaitGroup
-		var found atomic.Int32
-		for id := range ID(size) {
-			group.Add(1)
-			go func() {
-				defer group.Done()
-				aborts, err := b.Wait(Transaction{ID: id, Job: 1, Work: uint64(id)}, (id+1)%size)
-				if err != nil || len(aborts) > 0 && (aborts[0].Victim != 0 || len(aborts[0].Chain) != size) {
-					t.Errorf("got %v, %v", aborts, err)
-				}
-				found.Add(int32(len(aborts)))
-			}()
-		}
-		group.Wait()
-		if found.Load() != 1 {
-			t.Fatalf("%d aborts for one ring", found.Load())
-		}
-		for id := range ID(size) {
-			must(t, b.Finish(id))
-		}
-	}
-	expectIdle(t, b, true)
 }

@@ -56,6 +56,14 @@ func waitQueued(t testing.TB, b *Breaker, waiter Transaction, holders, ahead []I
 	return passes, aborts
 }
 
+// waitEitherWay makes a plain wait, or else a queued one with nobody ahead.
+func waitEitherWay(t testing.TB, b *Breaker, isQueued bool, waiter Transaction, holders []ID) ([]Pass, []Abort) {
+	if isQueued {
+		return waitQueued(t, b, waiter, holders, nil)
+	}
+	return nil, wait(t, b, waiter, holders...)
+}
+
 func expectAborts(t *testing.T, got []Abort, want string) {
 	t.Helper()
 	if fmt.Sprint(got) != want {

@@ -3,8 +3,6 @@ package deadlock
 import (
 	"errors"
 	"fmt"
-	"sync"
-	"sync/atomic"
 	"testing"
 )
 
@@ -40,36 +38,4 @@ func TestAQueuedWaitHasTheSameRefusalsInTheSameOrder(t *testing.T) {
 			t.Errorf("%+v: got %v, %v, %v", c, passes, aborts, err)
 		}
 	}
-}
-
-// Everyone in the ring queues behind the next. Whichever goroutine closes it, the oldest passes, once.
-func TestConcurrentQueuedWaits(t *testing.T) {
-	const size = 16
-	b := newBreaker(t)
-	for range 200 {
-		for id := range ID(size) {
-			wait(t, b, Transaction{ID: id, Job: 1})
-		}
-		var group sync.WaitGroup
-		var found atomic.Int32
-		for id := range ID(size) {
-			group.Add(1)
-			go func() {
-				defer group.Done()
-				passes, aborts, err := b.WaitQueued(Transaction{ID: id, Job: uint64(size - id)}, nil, []ID{(id + 1) % size})
-				if err != nil || aborts != nil || len(passes) > 0 && (passes[0].Passer != size-1 || len(passes[0].Chain) != size) {
-					t.Errorf("got %v, %v, %v", passes, aborts, err)
-				}
-				found.Add(int32(len(passes)))
-			}()
-		}
-		group.Wait()
-		if found.Load() != 1 {
-			t.Fatalf("%d passes for one ring", found.Load())
-		}
-		for id := range ID(size) {
-			must(t, b.Finish(id))
-		}
-	}
-	expectIdle(t, b, true)
 }

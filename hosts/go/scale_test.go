@@ -7,14 +7,16 @@ import (
 	"time"
 )
 
-// closeLoops reports the last wait of a large deadlock, checks how many aborts it gets, and then
-// finishes everyone.
-func closeLoops(t *testing.T, b *Breaker, want int, waiter Transaction, holders ...ID) []Abort {
+type counts struct{ passes, aborts int }
+
+// closeLoops reports the last wait of a large deadlock, which is a queued one if any should pass. It
+// checks how many passes and aborts that gets, and then finishes everyone.
+func closeLoops(t *testing.T, b *Breaker, want counts, waiter Transaction, holders ...ID) []Abort {
 	start := time.Now()
-	aborts := wait(t, b, waiter, holders...)
+	passes, aborts := waitEitherWay(t, b, want.passes > 0, waiter, holders)
 	t.Logf("the last wait took %v, with %d MB held", time.Since(start), b.state.heap.size>>20)
-	if len(aborts) != want {
-		t.Fatalf("got %d aborts, want %d", len(aborts), want)
+	if got := (counts{len(passes), len(aborts)}); got != want {
+		t.Fatalf("got %+v, want %+v", got, want)
 	}
 	for id := range ID(crowd + 1) {
 		must(t, b.Finish(id))
@@ -33,7 +35,7 @@ func TestLongLoop(t *testing.T) {
 			for id := ID(1); id <= crowd; id++ {
 				wait(t, b, Transaction{ID: id, Job: 1, Work: work(id)}, id-1)
 			}
-			abort := closeLoops(t, b, 1, Transaction{ID: 0, Job: 1, Work: crowd}, crowd)[0]
+			abort := closeLoops(t, b, counts{aborts: 1}, Transaction{ID: 0, Job: 1, Work: crowd}, crowd)[0]
 			if len(abort.Chain) != crowd+1 || work(abort.Victim) > 1 {
 				t.Fatalf("aborted %d, with a chain of %d", abort.Victim, len(abort.Chain))
 			}
@@ -48,7 +50,7 @@ func TestManyLoopsAtOnce(t *testing.T) {
 		wait(t, b, Transaction{ID: id, Job: 1, Work: 1}, 0)
 		readers = append(readers, id)
 	}
-	closeLoops(t, b, crowd, Transaction{ID: 0, Job: 1, Retries: 3}, readers...)
+	closeLoops(t, b, counts{aborts: crowd}, Transaction{ID: 0, Job: 1, Retries: 3}, readers...)
 }
 
 // Half are transfers. The waiter has done more work than they have together, and far less than the reports.
@@ -58,7 +60,7 @@ func TestManyLoopsOfBothKinds(t *testing.T) {
 		wait(t, b, Transaction{ID: readers[i], Job: 1, Work: 1}, 0)
 		wait(t, b, Transaction{ID: readers[i+1], Job: 1, Work: 1 << 63, Background: true}, 0)
 	}
-	closeLoops(t, b, crowd, Transaction{ID: 0, Job: 1, Work: crowd/2 + 1}, readers...)
+	closeLoops(t, b, counts{aborts: crowd}, Transaction{ID: 0, Job: 1, Work: crowd/2 + 1}, readers...)
 }
 
 // Each waits on all that came before it, so there are too many loops to list.
@@ -69,7 +71,7 @@ func TestDenseQueue(t *testing.T) {
 		wait(t, b, Transaction{ID: id, Job: 1, Work: 1}, ahead...)
 		ahead = append(ahead, id)
 	}
-	closeLoops(t, b, 1000, Transaction{ID: 0, Job: 1, Retries: 3}, ahead[1:]...)
+	closeLoops(t, b, counts{aborts: 1000}, Transaction{ID: 0, Job: 1, Retries: 3}, ahead[1:]...)
 }
 
 func TestManyPassesAtOnce(t *testing.T) {
@@ -78,14 +80,5 @@ func TestManyPassesAtOnce(t *testing.T) {
 	for _, id := range readers {
 		waitQueued(t, b, Transaction{ID: id, Job: 1}, nil, []ID{1})
 	}
-	start := time.Now()
-	passes, aborts := waitQueued(t, b, Transaction{ID: 0, Job: 1}, readers, nil)
-	t.Logf("the last wait took %v, with %d MB held", time.Since(start), b.state.heap.size>>20)
-	if len(passes) != len(readers) || aborts != nil {
-		t.Fatalf("got %d passes and %d aborts", len(passes), len(aborts))
-	}
-	for id := range ID(crowd + 1) {
-		must(t, b.Finish(id))
-	}
-	expectIdle(t, b, true)
+	closeLoops(t, b, counts{passes: len(readers)}, Transaction{ID: 0, Job: 1}, readers...)
 }
