@@ -148,6 +148,10 @@ export fn Breaker.wait(edit self, waiter: Transaction, holders: [Id]) -> List<Ab
   claim if succeeds { victims.lose_to_rivals(reported, @policy, result) }
   claim if succeeds { @has_carried_out(old self, reported, [], result) }
 
+  // `are_right` says this too, but its proof assumes that `with_wait` returns, so proved.stet can't
+  // use it.
+  claim if succeeds { victims.are_all_needed(reported, waiter.id, result) }
+
   @check(waiter, holders, [])
   suspects = record(edit @graph, waiter, holders, [])
   abort_victims(edit @graph, edit @aborted, @policy, waiter.id, suspects)
@@ -185,6 +189,11 @@ export fn Breaker.wait_queued(edit self, waiter: Transaction, holders: [Id], ahe
   claim if succeeds { victims.lose_to_rivals(reported, @policy, result.aborts) }
   claim if succeeds {
     @has_carried_out(old self, reported, result.passes, result.aborts)
+  }
+
+  // This is for proved.stet, as in `wait`.
+  claim if succeeds {
+    victims.are_all_needed(with_passes(reported, result.passes), waiter.id, result.aborts)
   }
 
   @check(waiter, holders, ahead)

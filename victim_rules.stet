@@ -14,7 +14,7 @@ pub spec fn are_right(graph: WaitGraph, policy: Policy, waiter: Id, aborts: [Abo
 
 // Each victim is in a real loop that begins with `waiter`, that names nobody twice, and that no
 // other abort breaks.
-spec fn are_all_needed(graph: WaitGraph, waiter: Id, aborts: [Abort]) -> Bool {
+pub spec fn are_all_needed(graph: WaitGraph, waiter: Id, aborts: [Abort]) -> Bool {
   every i, abort in aborts {
     is_loop(graph, abort.chain)
       and abort.chain[0] == waiter
