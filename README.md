@@ -1,51 +1,88 @@
 # deadlock
 
-A library for a Go database service. You tell it who waits on whom. When a wait closes a loop, that
-same call returns whom to abort, or whom to let pass in a queue, with the chain of waits for your log.
-Locks, rollback and retries stay with you. It's written in Stet, and called through cgo.
+This library finds deadlocks for a Go database service, at the moment that they form. Your service tells
+it who waits on whom. When a wait closes a loop, that same call returns the cheapest transaction to
+abort, with the chain of waits for your log. If the loop runs through a queue, it can often name one to
+let pass instead, so that no work is lost. Locks, rollback and retries stay with your service.
 
-## Build it, and run the demo
+The library is written in Stet, and called through cgo. Its rules are proved: it only names a transaction
+that's really in a loop of the waits that you reported, it leaves no loop standing, and the oldest job
+can only lose a set number of times. Its speed and its Go wrapper are only tested.
+[The full list](#whats-proved-and-whats-tested) is further down.
+
+## Break your first deadlock
+You need `stet`, Go 1.22 or later, and a C compiler. Build the library in this folder. The first build
+takes a few minutes, since it checks the proofs.
 
     stet release --lib c deadlock.stet -o hosts/go/lib
-    cd hosts/go
-    go run ./cmd/bank
-    go test ./...
 
-The demo is a small bank whose transfers and audits keep deadlocking.
-[Its lock table](hosts/go/cmd/bank/locks.go) shows where each call goes. To `import "deadlock"` in
-your own module, run this there, with the path to this folder in place of DIR:
+Then, from the same folder, make an empty module that uses it.
 
-    go mod edit -require deadlock@v0.0.0 -replace deadlock=DIR/hosts/go
+```sh
+library="$PWD/hosts/go"
+mkdir ../first-deadlock
+cd ../first-deadlock
+go mod init first-deadlock
+go mod edit -require deadlock@v0.0.0 -replace deadlock="$library"
+```
 
-## Use it
+Save this there as main.go.
 
 ```go
-breaker, err := deadlock.New(3) // A job is protected after 3 retries. A crowd needs more.
-if err != nil {
-	log.Fatal(err)
-}
-defer breaker.Close()
+package main
 
-wait := func(waiter deadlock.Transaction, holders ...deadlock.ID) {
-	aborts, err := breaker.Wait(waiter, holders...)
+import (
+	"fmt"
+	"log"
+
+	"deadlock"
+)
+
+func main() {
+	breaker, err := deadlock.New(3) // A job is protected after 3 retries. A crowd needs more.
 	if err != nil {
 		log.Fatal(err)
 	}
-	for _, abort := range aborts {
-		fmt.Println(abort)
-		// Roll abort.Victim back here, and then report that it has finished.
-		if err := breaker.Finish(abort.Victim); err != nil {
+	defer breaker.Close()
+
+	wait := func(waiter deadlock.Transaction, holders ...deadlock.ID) {
+		aborts, err := breaker.Wait(waiter, holders...)
+		if err != nil {
 			log.Fatal(err)
 		}
+		for _, abort := range aborts {
+			fmt.Println(abort)
+			// Roll abort.Victim back here, and then report that it has finished.
+			if err := breaker.Finish(abort.Victim); err != nil {
+				log.Fatal(err)
+			}
+		}
 	}
+
+	wait(deadlock.Transaction{ID: 1, Job: 1, Work: 40}, 2) // 1 waits on 2.
+	wait(deadlock.Transaction{ID: 3, Job: 3, Work: 1}, 1)  // 3 is cheap, but only waits on 1.
+	wait(deadlock.Transaction{ID: 2, Job: 2, Work: 90}, 1) // 2 waits on 1, which closes the loop.
 }
-
-wait(deadlock.Transaction{ID: 1, Job: 1, Work: 40}, 2)
-wait(deadlock.Transaction{ID: 3, Job: 3, Work: 1}, 1)  // Cheap, but only queued behind 1.
-wait(deadlock.Transaction{ID: 2, Job: 2, Work: 90}, 1) // This closes the loop.
-
-// Output: abort 1 to break 2 -> 1 -> 2
 ```
+
+Run it with `go run .`, and it prints this line.
+
+```text
+abort 1 to break 2 -> 1 -> 2
+```
+
+Transactions 1 and 2 wait on each other, and 1 is the *victim* because it has less work to lose.
+Aborting 3 would have been cheaper still, but wouldn't have freed anyone.
+
+`ID` names one attempt at a job, and `Job` names the job through all of its retries. `Work` is what an
+abort would lose, in any unit that you choose. The number that you give `New` is the *patience*, which
+is how often a job is retried before it's [protected](#who-is-aborted).
+
+For a whole service, run `go run ./cmd/bank` in hosts/go. That demo is a small bank whose transfers and
+audits keep deadlocking, and [its lock table](hosts/go/cmd/bank/locks.go) shows where each call goes.
+
+## Use it in a service
+Your service reports each of these four events.
 
 | When a transaction | Call |
 |-|-|
@@ -54,12 +91,15 @@ wait(deadlock.Transaction{ID: 2, Job: 2, Work: 90}, 1) // This closes the loop.
 | gets its lock, or gives up waiting | `StopWaiting(id)` |
 | has committed or rolled back | `Finish(id)` |
 
+The answers are only as good as those reports, so follow these rules.
+
 - **A wait of either kind is for all that it names. Don't report a wait for any one of several,** such
   as for a pooled connection. If 1 needs one from either 2 or 3 and names both, and 2 then waits on 1,
   one of them is aborted, though 3 would have freed them both. A deadlock through a wait that you leave
   out isn't seen, so keep a timeout on it.
 - Make each call under the mutex that guards your locks. Any goroutine may call, but the library
   believes reports in the order that they arrive, and a stale one could get the wrong job aborted.
+  That includes one that names a finished transaction, if its `ID` is then used again.
 - `Finish` also ends the waits *on* a transaction, so those behind it needn't report again.
   `StopWaiting` doesn't. If a transaction gives up its place in a queue, or releases a lock early, report
   again for those behind it before you let go of the mutex.
@@ -75,6 +115,7 @@ wait(deadlock.Transaction{ID: 2, Job: 2, Work: 90}, 1) // This closes the loop.
 
 `Wait` and `WaitQueued` refuse a wait with the first of these that applies. A refusal names nobody and
 changes nothing, so the transaction's earlier wait stays in force, with the work and mark that it had.
+Don't let it block after a refusal, since a deadlock through that wait wouldn't be seen.
 
 | Error | When the waiter |
 |-|-|
@@ -85,7 +126,8 @@ changes nothing, so the transaction's earlier wait stays in force, with the work
 ## Passing in a queue
 A deadlock that runs through a queue can often be broken with no abort. Tell `WaitQueued` who *holds*
 the lock against the waiter, and who is only *ahead* of it with a conflicting request. It waits on
-both, in place of its earlier wait of either kind.
+both, in place of its earlier wait of either kind. To try it, put this in place of `wait` and its three
+calls in the first example.
 
 ```go
 queue := func(waiter deadlock.Transaction, holders, ahead []deadlock.ID) {
@@ -133,9 +175,10 @@ the one with less work. A tie goes against the one with fewer retries, then the 
 higher `ID`. The first of a loop in this order is its *cheapest*.
 
 A job that has been retried `patience` times, the number that you give `New`, is *protected*. It only
-loses if everyone else in the loop is protected and older, whatever their work and kind. So the
-oldest job loses at most `patience` times, and each job becomes the oldest in turn. Until it does, a
-job can lose more often than that, to older ones, so [a low patience isn't always kinder](#choosing-the-patience).
+loses if everyone else in the loop is protected and older, whatever their work and kind. So the oldest
+job loses at most `patience` times, and each job becomes the oldest in turn. Until it does, a job can
+lose more often than that, to older ones, so
+[a low patience isn't always kinder](#choosing-the-patience).
 
 If one wait closes several loops, they're all broken, and nobody is named whose loop another abort
 already breaks. If that takes several victims, the cheapest unprotected transaction that's in *all* of
@@ -167,7 +210,8 @@ with 5 jobs for each worker. The last is from five runs, in which the workers ne
 
 ## Background work
 Set `Background` on a transaction that nobody is waiting for, such as a report, in `Wait` or
-`WaitQueued`. Any other is *ordinary*.
+`WaitQueued`. Any other is *ordinary*. With these two waits in the first example, the report loses though
+it has done more work.
 
 ```go
 wait(deadlock.Transaction{ID: 1, Job: 1, Work: 900, Background: true}, 2)
@@ -185,22 +229,23 @@ wait(deadlock.Transaction{ID: 2, Job: 2, Work: 1}, 1)
 - Passes still come before aborts, for either kind.
 
 ## What's proved, and what's tested
-These are proved of the Stet code, for any sequence of calls.
+The rules for loops, passes, aborts and records below are proved of the Stet code, for any sequence of
+calls.
 
-Loops:
+### Loops
 - No loop is left after any call. A victim's or a passer's wait counts as ended once it's named, so
   your own locks are only untangled when you've rolled back the victims and granted the passes.
 - Every chain is a loop of waits that still stood after the call's earlier passes. It begins with the
   waiter, has its victim or passer in it, and names nobody twice.
 
-Passes:
+### Passes
 - `WaitQueued` returns exactly the passes that [the rules](#passing-in-a-queue) give, in that order. So
   a passer has no holder left, and wasn't queued behind another passer of the same call.
 - No wait is passed in more than `patience` calls, and only a call that passes it counts toward that.
 - `WaitQueued` aborts nobody for a loop that has a member who may pass. The rules for aborts below hold
   for the loops that its passes leave.
 
-Aborts:
+### Aborts
 - Sparing any one victim would leave its loop standing. A different group could still be smaller or
   cheaper.
 - One goes in place of several exactly when [the rule](#who-is-aborted) says so. Otherwise each victim
@@ -216,7 +261,7 @@ Aborts:
   times, however many others come and go. This relies on you to keep its `Job` the same on each retry,
   and to count its losses in `Retries`.
 
-Records and errors:
+### Records and errors
 - A wait is refused exactly when the table of errors says so, and with the first that applies. So no
   wait is ever on record without a `Job`.
 - Each call starts and ends waits, and turns those ahead into holders, only as described above. A
@@ -225,20 +270,22 @@ Records and errors:
   of anyone. So it's true once all that reported a wait have finished.
 - Every call ends, and none panics, unless memory runs out.
 
+### Where the proofs stop
 The proofs are about the waits that you report, and can't tell whether those match your locks. After a
-missed report, a pass can give out a lock that's held, or an abort can hit a transaction that isn't stuck.
-The proofs stop at the Stet source, so they don't cover the generated library or cgo. They show that a call
-ends, but not how soon. The rules about whole runs are in [proved.stet](proved.stet).
+missed report, a pass can give out a lock that's held, or an abort can hit a transaction that isn't
+stuck. The proofs stop at the Stet source, so they don't cover the generated library or cgo. They show
+that a call ends, but not how soon. The rules about whole runs are in [proved.stet](proved.stet).
 
-Only tested:
-- How fast calls are, compared with recording their waits or with aborting, and that the memory of
-  ended waits is used again.
-- The Go wrapper, including calls from many goroutines at once, and what it does
+### What's only tested
+- Speed is tested by comparing calls with recording their waits, or with aborting. Another test checks
+  that the memory of ended waits is used again.
+- The Go wrapper is tested, including calls from many goroutines at once, and what it does
   [when memory runs out](#when-memory-runs-out). Both in Stet and through Go, long runs at several values
   of `patience`, with and without marks, are compared with a model that lists all the loops.
-- That every job commits in the end, and so that each becomes the oldest in turn. That depends on
-  your locks too. The demo's test runs jobs that are always the cheapest in an endless crowd, as
-  ordinary and as background work, and checks each abort against the limit on the oldest job's losses.
+- It isn't proved that every job commits in the end, and so that each becomes the oldest in turn. That
+  depends on your locks too. The demo's test runs jobs that are always the cheapest in an endless crowd,
+  as ordinary and as background work, and checks each abort against the limit on the oldest job's
+  losses.
 
 ## Speed
 A wait has two sides: the waits that lead to the waiter, and those that lead on from it, counting
@@ -250,12 +297,13 @@ waiter and the chains that it returns, however many victims or passers there are
 wait for each one that it ends, so it takes up to about four times as long as an abort in the same
 place. A chain isn't always the shortest loop through its victim or passer.
 
-These can still be slow:
-- A new wait with *both* sides large, even if it closes no loop. Each such wait searches again.
-- Recording a long queue, since each writer names all that are ahead of it.
-- Closing a loop, even a short one, if the waiter also leads on to many other waits.
-- Closing a long loop if many of its members each have a crowd waiting on them. A crowd behind a short
-  loop adds almost nothing.
+Four things can still be slow.
+- A new wait is slow if *both* of its sides are large, even if it closes no loop. Each such wait
+  searches again.
+- A long queue is slow to record, since each writer names all that are ahead of it.
+- A loop, even a short one, is slow to close if the waiter also leads on to many other waits.
+- A long loop is slow to close if many of its members each have a crowd waiting on them. A crowd that
+  waits on a short loop adds almost nothing.
 
 | On one test machine | Time |
 |-|-|
@@ -282,3 +330,14 @@ Go needs a little more than that, and your other goroutines may take it first.
 chain, at 8 bytes an ID, which needn't be the shortest. The answer is held twice during the call. So
 8,000 victims with chains of 8,000 need about 1 GB. On the test machine, they gave `ErrLost` at limits up
 to 1,080 MB, a dead process at 1,092 MB, and the aborts from 1,104 MB.
+
+## Working on the library
+Run `stet prove --thorough` to check the proofs. Then `stet test --thorough --scripts` runs the Stet
+tests, and the Go tests by way of the scripts in test/. Once the library is built, `go test ./...` in
+hosts/go runs the Go tests alone, apart from those that need a gigabyte. [NOTES.md](NOTES.md) has the
+rules that any change must keep.
+
+Start reading at [deadlock.stet](deadlock.stet), which has the calls. A wait is recorded in waits.stet,
+and search.stet finds out whether it closed a loop. If it did, passes.stet chooses the passes, and
+victims.stet chooses the aborts by the rules in victim_rules.stet. The Go wrapper is
+[deadlock.go](hosts/go/deadlock.go).

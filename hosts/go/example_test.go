@@ -28,9 +28,9 @@ func Example() {
 		}
 	}
 
-	wait(deadlock.Transaction{ID: 1, Job: 1, Work: 40}, 2)
-	wait(deadlock.Transaction{ID: 3, Job: 3, Work: 1}, 1)  // Cheap, but only queued behind 1.
-	wait(deadlock.Transaction{ID: 2, Job: 2, Work: 90}, 1) // This closes the loop.
+	wait(deadlock.Transaction{ID: 1, Job: 1, Work: 40}, 2) // 1 waits on 2.
+	wait(deadlock.Transaction{ID: 3, Job: 3, Work: 1}, 1)  // 3 is cheap, but only waits on 1.
+	wait(deadlock.Transaction{ID: 2, Job: 2, Work: 90}, 1) // 2 waits on 1, which closes the loop.
 
 	// Output: abort 1 to break 2 -> 1 -> 2
 }
