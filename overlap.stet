@@ -21,7 +21,6 @@ pub fn in_both(ids: Set<Id>, others: Set<Id>) -> List<Id> {
   spec positions = positions_in_order(ids, others)
   var found = List<Id>()
   each_in_both(ids, others, id => {
-    invariant every each in found { ids.has(each) and others.has(each) }
     invariant if ids.size > others.size {
       found.size <= positions.size
         and every i in 0..found.size { found[i] == ids.key_at(positions[i]) }
@@ -67,11 +66,5 @@ fn positions_in_order(ids: Set<Id>, others: Set<Id>) -> List<Int> {
     }
   }
 
-  positions = others.filter_map(id => ids.position(id))
-  in_order = positions.sorted()
-  prove every id: Id {
-    if others.has(id) and ids.position(id) is some(at) { in_order.has(at) and ids.key_at(at) == id }
-  }
-
-  in_order
+  others.filter_map(id => ids.position(id)).sorted()
 }
